@@ -1,0 +1,74 @@
+// Amounts of the three resources, and limits on them.
+import json { Json }
+
+pub table Resource | title: Str {
+  memory           | "address space"
+  files            | "descriptors"
+  cpu              | "processor time"
+}
+
+pub Resource is Json
+
+pub const mebibyte = 1 << 20
+pub const ms_per_second = 1000
+
+// The most that a run can use: a pebibyte, or 35,000 years. It leaves room to add any margin.
+pub const max_usage = 1 << 50
+
+pub type Amount = Int where 0 <= it <= 1 << 62
+
+pub data Amounts { memory: Amount = 0, files: Amount = 0, cpu: Amount = 0 }
+
+pub Amounts is Json {
+  memory as "memory_bytes"
+  cpu as "cpu_ms"
+}
+
+// What a run used, as opposed to what it may be given.
+pub type Usage = Amounts where it.memory <= max_usage, it.files <= max_usage, it.cpu <= max_usage
+
+pub fn Amounts.get(self, resource: Resource) -> Amount {
+  match resource {
+    :memory => @memory
+    :files => @files
+    :cpu => @cpu
+  }
+}
+
+pub type Limit = Int where 0 <= it < max_usage
+
+// None means that there's no limit.
+pub data Limits { memory: Limit? = none, files: Limit? = none, cpu: Limit? = none }
+
+pub Limits is Json {
+  memory as "memory_bytes"
+  cpu as "cpu_ms"
+}
+
+pub fn Limits.get(self, resource: Resource) -> Limit? {
+  match resource {
+    :memory => @memory
+    :files => @files
+    :cpu => @cpu
+  }
+}
+
+// Shows an amount to a person. It rounds up, so that a peak never looks smaller than it was.
+pub fn Resource.show(self, amount: Amount) -> Text {
+  match self {
+    :memory => "{hundredths(amount, mebibyte)}M"
+    :files => "{amount}"
+    :cpu => "{hundredths(amount, ms_per_second)}s"
+  }
+}
+
+fn hundredths(amount: Amount, unit: Int) -> Text {
+  fraction = (amount % unit * 100).ceil_div(unit)
+  "{amount / unit + fraction / 100}.{(fraction % 100).zero_pad(2)}".without_trailing_zeros()
+}
+
+expect Resource.memory.show(8192 * mebibyte) == "8192M"
+expect Resource.memory.show(mebibyte + 1) == "1.01M"
+expect Resource.memory.show(2 * mebibyte - 1) == "2M"
+expect Resource.cpu.show(10_500) == "10.5s"
+expect Resource.cpu.show(0) == "0s"

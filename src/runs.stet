@@ -1,0 +1,28 @@
+// What's recorded about one run of a job.
+import json { Json }
+import ./amounts { Limits, Resource, Usage }
+
+// The name that all the runs of a recurring job share.
+pub type Kind = Text where not it.is_blank(), "can't be blank"
+
+pub type Outcome =
+  | succeeded
+  | unmeasured  // It exited with 0, but its peaks may have been missed.
+  | failed(Int)
+  | killed(Int)
+  | interrupted
+  | at_limit(List<Resource>)
+
+pub data Run { kind: Kind, started: Moment, outcome: Outcome, peaks: Usage, limits: Limits }
+pub Run is Json { is_saved = true }
+
+pub fn Outcome.describe(self) -> Text {
+  match self {
+    :succeeded => "succeeded"
+    :unmeasured => "succeeded, not measured"
+    :failed(code) => "failed with code {code}"
+    :killed(signal) => "killed by signal {signal}"
+    :interrupted => "interrupted"
+    :at_limit(resources) => "hit its limit on {resources.map(each => each.title).join(" and ")}"
+  }
+}
