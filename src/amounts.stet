@@ -12,6 +12,9 @@ pub Resource is Json
 pub const mebibyte = 1 << 20
 pub const ms_per_second = 1000
 
+// A process's table of descriptors starts at this size, and doubles as needed.
+pub const smallest_table = 64
+
 // The most that a run can use: a pebibyte, or 35,000 years. It leaves room to add any margin.
 pub const max_usage = 1 << 50
 
@@ -35,6 +38,15 @@ pub fn Amounts.get(self, resource: Resource) -> Amount {
   }
 }
 
+// The least that's enough for both.
+pub fn Amounts.join(self, other: Amounts) -> Amounts {
+  Amounts {
+    memory: max(@memory, other.memory),
+    files: max(@files, other.files),
+    cpu: max(@cpu, other.cpu),
+  }
+}
+
 pub type Limit = Int where 0 <= it < max_usage
 
 // None means that there's no limit.
@@ -50,6 +62,15 @@ pub fn Limits.get(self, resource: Resource) -> Limit? {
     :memory => @memory
     :files => @files
     :cpu => @cpu
+  }
+}
+
+// Takes each limit that's missing from `fallback`.
+pub fn Limits.or_else(self, fallback: Limits) -> Limits {
+  Limits {
+    memory: @memory else fallback.memory,
+    files: @files else fallback.files,
+    cpu: @cpu else fallback.cpu,
   }
 }
 

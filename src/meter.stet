@@ -1,0 +1,110 @@
+// Turns the snapshots of a job's processes into its peaks and its outcome.
+import ./amounts { Amounts, Limit, Limits, Resource, Usage, smallest_table }
+import ./procfs { Snapshot }
+import ./runs { Kind, Outcome, Run }
+
+// A job that's seen fewer times than this may not even have loaded its libraries yet.
+const min_sightings = 5
+
+// Linux doesn't report a refused allocation or descriptor, so a process that got this near to a
+// limit is taken to have hit it, unless it's known to have succeeded.
+const near_percent = 90
+
+pub type Ending = exited(Int) | killed(Int)
+
+// The *main* process is the one that was started, and its descendants are *helpers*. Only the main
+// one's ending is known.
+pub type Meter {
+  starting_limits: Limits? = none,
+  seen: Usage = Amounts {},
+  table_size: Size = 0,
+  main_cpu: Size = 0,
+  // The limits that were neared. A process may have set its own.
+  neared_by_main: Limits = Limits {},
+  neared_by_helpers: Limits = Limits {},
+  sightings: Int = 0,
+  has_gap: Bool = false,
+  was_interrupted: Bool = false,
+}
+
+pub fn Meter.new() -> Meter { Meter {} }
+
+pub fn Meter.add_main(edit self, process: Snapshot) {
+  if @starting_limits is none { @starting_limits = process.limits }
+  if process.is_running { @sightings += 1 }
+  @main_cpu = process.usage.cpu
+  @neared_by_main = @neared_by_main.or_else(@neared_by(process))
+  @add(process)
+}
+
+pub fn Meter.add_helper(edit self, process: Snapshot) {
+  @neared_by_helpers = @neared_by_helpers.or_else(@neared_by(process))
+  @add(process)
+}
+
+fn Meter.add(edit self, process: Snapshot) {
+  @seen = @seen.join(process.usage)
+  @table_size = max(@table_size, process.table_size)
+}
+
+// The kernel keeps the peak of resident memory after a process is gone. The address space was at
+// least that large, even if no snapshot saw it.
+pub fn Meter.add_resident_peak(edit self, bytes: Int) {
+  if Limit.of(bytes) is some(memory) { @seen = @seen.join(Amounts { memory }) } else { @note_gap() }
+}
+
+// Notes that part of the job couldn't be watched.
+pub fn Meter.note_gap(edit self) { @has_gap = true }
+
+// Notes that the job was asked to stop. It may then exit with 0 and its work undone.
+pub fn Meter.note_interruption(edit self) { @was_interrupted = true }
+
+fn if_near(used: Int, limit: Limit?) -> Limit? {
+  if used * 100 >= (try limit) * near_percent { limit } else { none }
+}
+
+fn Meter.neared_by(self, process: Snapshot) -> Limits {
+  Limits {
+    memory: if_near(process.usage.memory, process.limits.memory),
+    // A shell keeps its script at the highest number allowed, so only the count shows a shortage.
+    files: if_near(process.open_files, process.limits.files),
+    // The kernel adds a second to the limit each time that it sends SIGXCPU.
+    cpu: if_near(process.usage.cpu, @starting_limits?.cpu)
+      else if_near(process.usage.cpu, process.limits.cpu),
+  }
+}
+
+fn Meter.limits_hit(self, ending: Ending) -> Limits {
+  if ending != :exited(0) { return @neared_by_main.or_else(@neared_by_helpers) }
+
+  // A program may catch SIGXCPU and exit cleanly, and a script may outlive the program it ran.
+  overrun = if @neared_by_main.cpu is some(limit) and @main_cpu > limit { limit } else { none }
+  Limits { cpu: overrun }.or_else(@neared_by_helpers)
+}
+
+fn Meter.outcome(self, ending: Ending) -> Outcome {
+  if @was_interrupted { return :interrupted }
+
+  hit = @limits_hit(ending)
+  resources = Resource.all.filter(resource => hit.get(resource) is not none)
+  if not resources.is_empty() { return :at_limit(resources) }
+
+  match ending {
+    :exited(0) => if @has_gap or @sightings < min_sightings { :unmeasured } else { :succeeded }
+    :exited(code) => :failed(code)
+    :killed(signal) => :killed(signal)
+  }
+}
+
+// A table that's larger than any descriptor that was seen called for shows a burst between two
+// snapshots. Its size is then the only bound on that burst.
+fn Meter.peak_files(self, limit: Limit?) -> Size {
+  if @table_size <= smallest_table or @seen.files > @table_size / 2 { return @seen.files }
+  max(@seen.files, min(@table_size, limit else @table_size))
+}
+
+pub fn Meter.finish(self, kind: Kind, started: Moment, ending: Ending) -> Run {
+  limits = @limits_hit(ending).or_else(@starting_limits else Limits {})
+  peaks = Amounts { ..@seen, files: @peak_files(limits.files) }
+  Run { kind, started, outcome: @outcome(ending), peaks, limits }
+}

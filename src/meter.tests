@@ -1,0 +1,71 @@
+const limits = Limits { memory: 1000, files: 256, cpu: 10_000 }
+
+fn process(memory: Limit = 100, files: Limit = 3, cpu: Limit = 10) -> Snapshot {
+  Snapshot { usage: Amounts { memory, files, cpu }, open_files: files, table_size: 64, limits }
+}
+
+// A job whose main process has been seen often enough, and was last seen like this.
+fn watched(last: Snapshot = process(), helper: Snapshot? = none) -> Meter {
+  var meter = Meter.new()
+  for _ in 0..min_sightings { meter.add_main(process()) }
+  meter.add_main(last)
+  if helper is some(other) { meter.add_helper(other) }
+  meter
+}
+
+fn Meter.run(self, ending: Ending = :exited(0)) -> Run { @finish("flow", Moment.epoch(), ending) }
+
+test "each peak is that of the hungriest process, and outlasts it" {
+  var meter = watched(process(memory: 500, cpu: 70), process(files: 40, cpu: 50))
+  meter.add_main(Snapshot { is_running: false, usage: Amounts { cpu: 80 }, limits })
+  expect meter.run().peaks == Amounts { memory: 500, files: 40, cpu: 80 }
+  expect meter.run().limits == limits
+  expect meter.run().outcome == :succeeded
+
+  meter.add_resident_peak(700)
+  expect meter.run().peaks.memory == 700
+}
+
+test "a burst of descriptors between snapshots is bounded by the table and the limit" {
+  expect watched(Snapshot { ..process(), table_size: 128 }).run().peaks.files == 128
+  expect watched(Snapshot { ..process(), table_size: 512 }).run().peaks.files == 256
+  expect watched(Snapshot { ..process(files: 65), table_size: 128 }).run().peaks.files == 65
+}
+
+test "a failure is put down to a limit only if it came near one" {
+  expect watched(process(memory: 899)).outcome(:exited(1)) == :failed(1)
+  expect watched(process(memory: 899)).outcome(:killed(11)) == :killed(11)
+  expect watched(process(memory: 900)).outcome(:killed(11)) == :at_limit([:memory])
+  expect watched(process(files: 256, cpu: 10_010)).outcome(:killed(24)) == :at_limit([:files, :cpu])
+}
+
+test "a program that succeeds just inside its limits has succeeded" {
+  expect watched(process(1000, 256, 10_000)).outcome(:exited(0)) == :succeeded
+}
+
+test "a clean exit after SIGXCPU isn't a success" {
+  last = Snapshot { ..process(cpu: 10_010), limits: Limits { ..limits, cpu: 12_000 } }
+  expect watched(last).run().outcome == :at_limit([:cpu])
+  expect watched(last).run().limits == limits
+}
+
+test "a script's clean exit doesn't hide a helper that hit a limit, even one of its own" {
+  helper = Snapshot { ..process(memory: 195), limits: Limits { memory: 200 } }
+  expect watched(helper: helper).run().outcome == :at_limit([:memory])
+  expect watched(helper: helper).run().limits == Limits { ..limits, memory: 200 }
+}
+
+test "one high descriptor isn't a shortage" {
+  shell = Snapshot { ..process(files: 256), open_files: 4 }
+  expect watched(shell).outcome(:exited(1)) == :failed(1)
+}
+
+test "a run that was too brief, partly hidden or interrupted isn't a success" {
+  var brief = Meter.new(), hidden = watched(), stopped = watched()
+  brief.add_main(process())
+  hidden.note_gap()
+  stopped.note_interruption()
+  expect brief.outcome(:exited(0)) == :unmeasured
+  expect hidden.outcome(:exited(0)) == :unmeasured
+  expect stopped.outcome(:exited(0)) == :interrupted
+}
