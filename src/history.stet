@@ -23,3 +23,9 @@ pub fn load(path: Path) -> History {
 
   history
 }
+
+// Fails unless a run could be recorded, so that a long job doesn't find that out at its end.
+pub fn prepare(path: Path) { _ = io.open_appender(path) }
+
+// Takes its turn with other runs, and returns once the line would survive a power cut.
+pub fn record(path: Path, run: Run) { io.append_lines(path, "{json.encode(run)}\n") }

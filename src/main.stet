@@ -4,7 +4,9 @@ import error
 import io
 import settings
 import system
+import ./amounts { Limit, Limits, max_usage }
 import ./history
+import ./job
 import ./reports
 import ./runs { Kind, Run }
 
@@ -17,14 +19,57 @@ data Options {
 Options is cli.Cli { history as "--history FILE", command as "COMMAND" }
 
 type Command =
-  | history(kind: Kind?)  // list the recorded runs
+  | run(program: cli.Setting, arguments: cli.Rest, RunOptions)  // run a job, and record its peaks
+  | history(kind: Kind?)                                        // list the recorded runs
 
-fn history_path(given: cli.File?) -> Path {
-  given?.path()
-    else settings.path("RIGHTSIZE_HISTORY")
-    else settings.path("XDG_STATE_HOME/rightsize/history.jsonl")
-    else settings.path("HOME/.local/state/rightsize/history.jsonl")
+data RunOptions {
+  kind: Kind,         // which recurring job this is
+  memory: ByteSize?,  // its existing limit on address space, such as 8G
+  files: FileCount?,  // its existing limit on open descriptors
+  cpu: CpuTime?,      // its existing limit on processor time, such as 2h
+}
+
+RunOptions is cli.Cli {
+  kind as "--kind NAME"
+  memory as "--memory SIZE"
+  files as "--files N"
+  cpu as "--cpu DURATION"
+}
+
+type FileCount = Int where 1 <= it < max_usage
+type CpuTime = Duration where 1s <= it <= 24h * 365 * 1000, "has to be from 1s to 1,000 years"
+data ByteSize { bytes: Limit }
+
+ByteSize is Shown {
+  fn text(self) -> Text { "{@bytes}" }
+}
+
+ByteSize is FromText {
+  misfit = "has to be a size, such as 512M or 8G"
+
+  fn read(text: Str) -> ByteSize? {
+    bytes = try Limit.of(try settings.SizeBase.binary.parse_size(text))
+    if bytes > 0 { ByteSize { bytes } } else { none }
+  }
+}
+
+// The exit codes of `run` when the job never started. They're those of env and timeout.
+const wrapper_failed: u8 = 125
+const cannot_run: u8 = 126
+const not_found: u8 = 127
+
+fn state_folder() -> Path {
+  settings.path("XDG_STATE_HOME/rightsize")
+    else settings.path("HOME/.local/state/rightsize")
     else fail error.other("HOME isn't set, so name a file with --history")
+}
+
+// The state folder is the only one that's made if it's missing.
+fn history_path(given: cli.File?) -> Path {
+  if (given?.path() else settings.path("RIGHTSIZE_HISTORY")) is some(path) { return path }
+  folder = state_folder()
+  io.make_folders(folder)
+  "{folder}/history.jsonl"
 }
 
 fn warn(message: Str) { io.print_error("rightsize: {message}") }
@@ -39,6 +84,32 @@ fn load_runs(path: Path) -> List<Run> {
   loaded.runs
 }
 
+fn run_job(path: Path, program: cli.Setting, arguments: [Text], options: RunOptions) -> u8 {
+  limits = Limits { memory: options.memory?.bytes, files: options.files, cpu: options.cpu?.ms() }
+  history.prepare(path)
+
+  job.Finished { run, ending } = job.run(
+    options.kind,
+    program.setting(),
+    arguments,
+    limits,
+  ) catch e {
+    reason = match e {
+      :not_runnable => "it isn't a program"
+      :failed(cause) => "{cause}"
+    }
+
+    warn("can't run {program.text()}: {reason}")
+    return if e is :failed(:missing) { not_found } else { cannot_run }
+  }
+
+  if run.outcome is :at_limit(_) { warn("{run.kind} {run.outcome.describe()}") }
+
+  // The job's work is done whether or not it's recorded, so its exit code stands.
+  history.record(path, run) catch e { warn("this run wasn't recorded: {e}") }
+  ending.exit_code()
+}
+
 fn list_runs(path: Path, kind: Kind?) {
   var listed = load_runs(path)
   if kind is some(wanted) { listed.retain(run => run.kind == wanted) }
@@ -48,6 +119,7 @@ fn list_runs(path: Path, kind: Kind?) {
 fn perform(options: Options) -> u8 {
   path = history_path(options.history)
   match options.command {
+    :run(program, arguments, run) => return run_job(path, program, arguments.texts(), run)
     :history(kind) => list_runs(path, kind)
   }
 
@@ -58,6 +130,6 @@ fn main() -> u8 {
   options = cli.read<Options>("rightsize") catch e { return cli.report(e) }
   perform(options) catch e {
     warn("{e}")
-    1
+    if options.command is :run(..) { wrapper_failed } else { 1 }
   }
 }

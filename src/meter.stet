@@ -12,6 +12,14 @@ const near_percent = 90
 
 pub type Ending = exited(Int) | killed(Int)
 
+// The code that a shell would report.
+pub fn Ending.exit_code(self) -> u8 {
+  match self {
+    :exited(code) => u8(code)
+    :killed(signal) => u8(128 + signal)
+  }
+}
+
 // The *main* process is the one that was started, and its descendants are *helpers*. Only the main
 // one's ending is known.
 pub type Meter {
