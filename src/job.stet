@@ -1,5 +1,7 @@
 // Starts a job under its limits, and watches it until it ends.
+import error
 import exec
+import sockets
 import system
 import tasks
 import unix
@@ -10,6 +12,12 @@ import ./runs { Kind, Run }
 
 // How long a job has to save its work between SIGXCPU and SIGKILL, in seconds of processor time.
 const cpu_grace = 5
+
+const longest_pause = 20ms
+const leftover_grace = 1s
+
+// Schedulers send :usr1 or :usr2 to warn a job that its time is nearly up.
+pub const passed_signals: List<unix.SignalKind> = [:term, :int, :hup, :quit, :usr1, :usr2]
 
 pub type NotStarted = not_runnable | failed(system.FsError)
 pub data Finished { run: Run, ending: Ending }
@@ -54,28 +62,56 @@ fn start(program: Setting, arguments: [Text], limits: Limits) -> exec.Child {
   }
 }
 
-// Shows the meter every process that's below this one.
-fn sample(edit meter: Meter, main: Int) {
-  me = Process.pid()
-  var waiting: List<Int> = [me]
-  var visited = Set<Int>()
+type Watcher {
+  meter: Meter,
+  main: Int,
+  // The children that this process had before the job, such as a shell's `>(tee log)`.
+  bystanders: List<Int>,
+}
+
+// Shows the meter each of the job's processes. Returns true if any is still running.
+fn Watcher.sample(edit self) -> Bool {
+  var waiting: List<Int> = [Process.pid()]
+  var visited = Set.of(@bystanders), is_running = false
   while waiting.pop() is some(pid) {
     if not visited.add(pid) { continue }
     found = procfs.snapshot(pid) catch _ {
-      meter.note_gap()
+      @meter.note_gap()
       continue
     }
 
     process = found else continue
     waiting.extend(process.children)
-    if pid == main { meter.add_main(process) } else if pid != me { meter.add_helper(process) }
+    if pid == Process.pid() { continue }
+    if pid == @main { @meter.add_main(process) } else { @meter.add_helper(process) }
+    if process.is_running { is_running = true }
+  }
+
+  is_running
+}
+
+// Each orphan that has exited holds a process ID until it's waited for.
+fn reap_orphans() {
+  :ok(pids) = Exec.unreaped() else return
+  for pid in pids {
+    if Exec.take_adopted(pid) is :ok(orphan) { _ = exec.wait_for_end(orphan) }
+  }
+}
+
+fn Watcher.pass_on(edit self, signal: unix.SignalKind, child: exec.Child) {
+  @meter.note_interruption()
+
+  // A terminal sends these to the job too, and a second one could cut its cleanup short.
+  if signal is :int | :quit and (procfs.is_in_foreground() catch _ { false }) { return }
+  if Exec.signal(child, signal, false) is :failed(reason) {
+    Log.line("rightsize: couldn't pass a signal on to the job: {reason}")
   }
 }
 
 // A young job is sampled most often, since it may be a short one. However many processes a job has,
 // sampling them takes no more than about a twentieth of a core.
 fn pause(age: Duration, last_sample_took: Duration) -> Duration {
-  max((age / 100).clamp(1ms, 20ms), last_sample_took * 20)
+  max((age / 100).clamp(1ms, longest_pause), last_sample_took * 20)
 }
 
 expect pause(0s, 10us) == 1ms
@@ -85,24 +121,49 @@ expect pause(1h, 5ms) == 100ms
 fn processor_time() -> Duration { Process.read_clock(:thread) / 1000 * 1us }
 
 // The main process isn't reaped until after the last sample, which so has all of its time.
-fn watch(edit meter: Meter, child: exec.Child) {
-  main = Exec.pid(child)
+fn Watcher.watch(edit self, child: exec.Child, signals: sockets.SignalQueue) {
   began = Clock.monotonic()
   loop {
     has_ended = Exec.has_ended(child)
     before = processor_time()
-    sample(edit meter, main)
-    if has_ended { return }
+    _ = @sample()
+    reap_orphans()
+
     wait = pause(Clock.monotonic() - began, processor_time() - before)
     _ = tasks.limit_waits(wait, () => Exec.wait_without_reaping(child))
+    while signals.next(wait: 0s) is some(signal) { @pass_on(signal, child) }
+    if has_ended { return }
   }
 }
 
-pub fn run(kind: Kind, program: Setting, arguments: [Text], limits: Limits) -> Finished {
+// Helpers that outlast the job for long are left to run, and their peaks stay unknown.
+fn Watcher.watch_leftovers(edit self) {
+  deadline = Clock.monotonic() + leftover_grace
+  while @sample() {
+    if Clock.monotonic() >= deadline { return @meter.note_gap() }
+    _ = tasks.sleep(longest_pause)
+  }
+}
+
+// `signals` has to be receiving `passed_signals`.
+pub fn run(
+  kind: Kind,
+  program: Setting,
+  arguments: [Text],
+  limits: Limits,
+  signals: sockets.SignalQueue,
+) -> Finished {
+  // A helper whose parent exits then stays below this process, where it's still sampled.
+  if Exec.adopt_orphans() is :failed(reason) { fail error.other("can't watch a job: {reason}") }
+  me = procfs.snapshot(Process.pid()) else fail error.other("can't watch a job without /proc")
+
   started = Clock.now().round_down(1s)
   child = start(program, arguments, limits)
-  var meter = Meter.new()
-  watch(edit meter, child)
+  var watcher = Watcher { meter: Meter.new(), main: Exec.pid(child), bystanders: me.children }
+  watcher.watch(child, signals)
+  watcher.watch_leftovers()
+
+  edit meter = watcher.meter
   if Exec.resource_usage(child) is :ok(_, _, some(bytes)) { meter.add_resident_peak(bytes) }
 
   ending: Ending = match exec.wait_for_end(child) {

@@ -3,7 +3,9 @@ import cli
 import error
 import io
 import settings
+import sockets
 import system
+import unix
 import ./amounts { Limit, Limits, max_usage }
 import ./history
 import ./job
@@ -88,12 +90,12 @@ fn run_job(path: Path, program: cli.Setting, arguments: [Text], options: RunOpti
   limits = Limits { memory: options.memory?.bytes, files: options.files, cpu: options.cpu?.ms() }
   history.prepare(path)
 
-  job.Finished { run, ending } = job.run(
-    options.kind,
-    program.setting(),
-    arguments,
-    limits,
-  ) catch e {
+  // Signals are held until the run is recorded.
+  ending = sockets.receive_signals(job.passed_signals, signals => {
+    finished = job.run(options.kind, program.setting(), arguments, limits, signals)
+    record(path, finished.run)
+    finished.ending
+  }) catch job.NotStarted(e) {
     reason = match e {
       :not_runnable => "it isn't a program"
       :failed(cause) => "{cause}"
@@ -103,11 +105,16 @@ fn run_job(path: Path, program: cli.Setting, arguments: [Text], options: RunOpti
     return if e is :failed(:missing) { not_found } else { cannot_run }
   }
 
+  // A shell only leaves a loop at Ctrl-C if its command ends by the signal.
+  if ending == :killed(unix.SignalKind.int.number) { Signals.exit_with_signal(:int) }
+  ending.exit_code()
+}
+
+fn record(path: Path, run: Run) {
   if run.outcome is :at_limit(_) { warn("{run.kind} {run.outcome.describe()}") }
 
   // The job's work is done whether or not it's recorded, so its exit code stands.
   history.record(path, run) catch e { warn("this run wasn't recorded: {e}") }
-  ending.exit_code()
 }
 
 fn list_runs(path: Path, kind: Kind?) {

@@ -10,6 +10,10 @@ const min_sightings = 5
 // limit is taken to have hit it, unless it's known to have succeeded.
 const near_percent = 90
 
+// On a crowded machine, a process may be killed this many milliseconds of processor time after it
+// was last seen.
+const unseen_cpu = 250
+
 pub type Ending = exited(Int) | killed(Int)
 
 // The code that a shell would report.
@@ -26,7 +30,8 @@ pub type Meter {
   starting_limits: Limits? = none,
   seen: Usage = Amounts {},
   table_size: Size = 0,
-  main_cpu: Size = 0,
+  // The limit on processor time, if the main process went past it.
+  overrun: Limit? = none,
   // The limits that were neared. A process may have set its own.
   neared_by_main: Limits = Limits {},
   neared_by_helpers: Limits = Limits {},
@@ -40,8 +45,8 @@ pub fn Meter.new() -> Meter { Meter {} }
 pub fn Meter.add_main(edit self, process: Snapshot) {
   if @starting_limits is none { @starting_limits = process.limits }
   if process.is_running { @sightings += 1 }
-  @main_cpu = process.usage.cpu
   @neared_by_main = @neared_by_main.or_else(@neared_by(process))
+  @overrun = @overrun else overrun(process, @neared_by_main.cpu else @starting_limits?.cpu)
   @add(process)
 }
 
@@ -71,23 +76,29 @@ fn if_near(used: Int, limit: Limit?) -> Limit? {
   if used * 100 >= (try limit) * near_percent { limit } else { none }
 }
 
+// The kernel enforces a limit by a rougher clock than the one in /proc, so a process may be sent
+// SIGXCPU while it seems to have time left. But the kernel then adds a second to its limit. A
+// process that has used little of its time has raised the limit itself.
+fn overrun(process: Snapshot, earlier_limit: Limit?) -> Limit? {
+  limit = try earlier_limit
+  was_raised = process.limits.cpu is some(now) and now > limit and process.usage.cpu >= limit / 2
+  if was_raised or process.usage.cpu > limit { limit } else { none }
+}
+
 fn Meter.neared_by(self, process: Snapshot) -> Limits {
+  cpu = process.usage.cpu + unseen_cpu
   Limits {
     memory: if_near(process.usage.memory, process.limits.memory),
     // A shell keeps its script at the highest number allowed, so only the count shows a shortage.
     files: if_near(process.open_files, process.limits.files),
-    // The kernel adds a second to the limit each time that it sends SIGXCPU.
-    cpu: if_near(process.usage.cpu, @starting_limits?.cpu)
-      else if_near(process.usage.cpu, process.limits.cpu),
+    cpu: if_near(cpu, @starting_limits?.cpu) else if_near(cpu, process.limits.cpu),
   }
 }
 
 fn Meter.limits_hit(self, ending: Ending) -> Limits {
-  if ending != :exited(0) { return @neared_by_main.or_else(@neared_by_helpers) }
-
   // A program may catch SIGXCPU and exit cleanly, and a script may outlive the program it ran.
-  overrun = if @neared_by_main.cpu is some(limit) and @main_cpu > limit { limit } else { none }
-  Limits { cpu: overrun }.or_else(@neared_by_helpers)
+  hit = Limits { cpu: @overrun }.or_else(@neared_by_helpers)
+  if ending == :exited(0) { hit } else { @neared_by_main.or_else(hit) }
 }
 
 fn Meter.outcome(self, ending: Ending) -> Outcome {

@@ -43,8 +43,9 @@ test "a program that succeeds just inside its limits has succeeded" {
   expect watched(process(1000, 256, 10_000)).outcome(:exited(0)) == :succeeded
 }
 
-test "a clean exit after SIGXCPU isn't a success" {
-  last = Snapshot { ..process(cpu: 10_010), limits: Limits { ..limits, cpu: 12_000 } }
+test "a clean exit after SIGXCPU isn't a success, even if /proc shows time left" {
+  cpu = each(8000, 10_000, 10_010)
+  last = Snapshot { ..process(cpu: cpu), limits: Limits { ..limits, cpu: 11_000 } }
   expect watched(last).run().outcome == :at_limit([:cpu])
   expect watched(last).run().limits == limits
 }
@@ -68,4 +69,9 @@ test "a run that was too brief, partly hidden or interrupted isn't a success" {
   expect brief.outcome(:exited(0)) == :unmeasured
   expect hidden.outcome(:exited(0)) == :unmeasured
   expect stopped.outcome(:exited(0)) == :interrupted
+}
+
+test "a helper that vanishes just short of a small limit on time has hit it" {
+  helper = Snapshot { ..process(cpu: 880), limits: Limits { cpu: 1000 } }
+  expect watched(helper: helper).outcome(:exited(0)) == :at_limit([:cpu])
 }

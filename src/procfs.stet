@@ -1,6 +1,7 @@
 // Reads what Linux says about a process in /proc.
 import error
 import io
+import unix
 import ./amounts { Amounts, Limit, Limits, Usage, max_usage, ms_per_second }
 
 const ms_per_tick = 10  // USER_HZ, which doesn't depend on how the kernel was built.
@@ -86,13 +87,24 @@ fn field(contents: [u8], label: Str) -> [u8]? {
   none
 }
 
+// Returns a field of a stat file, numbered as in proc(5).
+fn stat_field(stat: [u8], position: Int) -> [u8] {
+  // The second is the program's name, in parentheses, which may hold any byte.
+  (_, some(rest)) = stat.cut_last(')') else fail unexpected()
+  rest.words().get(position - 3) else fail unexpected()
+}
+
 // The kernel rounds the time down to a tick, so this adds one.
 fn parse_cpu(stat: [u8]) -> Int {
-  // The program's name comes first, in parentheses, and may hold any byte.
-  (_, some(rest)) = stat.cut_last(')') else fail unexpected()
-  fields = rest.words().list()
-  if fields.size < 13 { fail unexpected() }
-  scaled(number(fields[11]) + number(fields[12]) + 1, ms_per_tick)
+  (user, kernel) = (stat_field(stat, 14), stat_field(stat, 15))
+  scaled(number(user) + number(kernel) + 1, ms_per_tick)
+}
+
+// Whether this process is in the group that its terminal sends Ctrl-C to.
+pub fn is_in_foreground() -> Bool {
+  stat = io.read("/proc/{Process.pid()}/stat")
+  (group, foreground_group) = (stat_field(stat, 5), stat_field(stat, 8))
+  group == foreground_group
 }
 
 fn parse_limits(contents: [u8]) -> Limits {

@@ -2,6 +2,8 @@
 # Runs real jobs under the built program, and checks what it records.
 import json
 import os
+import pty
+import signal
 import subprocess
 import sys
 
@@ -104,6 +106,64 @@ def test_jobs_that_end_together_are_all_recorded():
     jobs = [subprocess.Popen([*WRAPPER, "sleep", "0.2"]) for _ in range(30)]
     assert [job.wait(60) for job in jobs] == [0] * 30
     assert len(history()) == before + 30
+
+
+def test_an_orphan_is_measured_and_reaped():
+    # The orphan's own parent leads a session, and exits while the orphan runs on.
+    orphan = python("""
+os.setsid()
+time.sleep(0.1)
+if os.fork(): os._exit(0)
+time.sleep(0.2)
+block = mmap.mmap(-1, 700 << 20)
+time.sleep(0.3)
+""")
+    record, done = run(shell('("$@" &) | cat; sleep 0.5; cat /proc/$PPID/task/$PPID/children', orphan))
+    assert record["peaks"]["memory_bytes"] > 700 * M, record
+    assert len(done.stdout.split()) == 1, done
+
+
+def test_a_helper_that_outlasts_the_job_runs_on_unmeasured():
+    _, done = run(shell("sleep 0.2; (sleep 4; echo finished) &", []), outcome="unmeasured")
+    assert done.stdout == b"finished\n"
+
+
+def test_an_earlier_child_of_the_wrapper_is_no_part_of_the_job():
+    bystander = python("block = mmap.mmap(-1, 700 << 20); time.sleep(3)")
+    launch = python(f"os.spawnv(os.P_NOWAIT, sys.executable, {bystander}); os.execv(sys.argv[1], sys.argv[1:])")
+    subprocess.run([*launch, *WRAPPER, "sleep", "0.5"], capture_output=True, check=True)
+    record = history()[-1]
+    assert record["outcome"] == "succeeded" and record["peaks"]["memory_bytes"] < 700 * M, record
+
+
+def test_signals_reach_the_job_and_a_clean_exit_is_then_no_success():
+    for number in [signal.SIGTERM, signal.SIGINT, signal.SIGHUP, signal.SIGUSR1]:
+        job = python(f"signal.signal({int(number)}, lambda *_: os._exit(0)); os.write(1, b'!'); time.sleep(30)")
+        heed = lambda: signal.signal(number, signal.SIG_DFL)  # This script may have been started with it ignored.
+        wrapper = subprocess.Popen([*WRAPPER, *job], stdout=subprocess.PIPE, preexec_fn=heed)
+        wrapper.stdout.read(1)
+        wrapper.send_signal(number)
+        assert (wrapper.wait(20), history()[-1]["outcome"]) == (0, "interrupted"), number
+
+
+def test_ctrl_c_reaches_the_job_once_and_ends_the_wrapper_too():
+    job = python("""
+signal.pthread_sigmask(signal.SIG_BLOCK, [signal.SIGINT])
+os.write(1, b"!")
+signal.sigwait([signal.SIGINT])
+if signal.sigtimedwait([signal.SIGINT], 0.5): os._exit(1)
+signal.signal(signal.SIGINT, signal.SIG_DFL)
+signal.pthread_sigmask(signal.SIG_UNBLOCK, [signal.SIGINT])
+signal.raise_signal(signal.SIGINT)
+""")
+    pid, terminal = pty.fork()
+    if pid == 0:
+        signal.signal(signal.SIGINT, signal.SIG_DFL)
+        os.execv(WRAPPER[0], [*WRAPPER, *job])
+    os.read(terminal, 1)
+    os.write(terminal, b"\x03")
+    assert os.waitstatus_to_exitcode(os.waitpid(pid, 0)[1]) == -signal.SIGINT
+    assert history()[-1]["outcome"] == "interrupted"
 
 
 for name, test in list(globals().items()):
