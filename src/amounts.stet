@@ -47,6 +47,19 @@ pub fn Amounts.join(self, other: Amounts) -> Amounts {
   }
 }
 
+pub fn Amounts.fits_in(self, room: Amounts) -> Bool {
+  @memory <= room.memory and @files <= room.files and @cpu <= room.cpu
+}
+
+// The least that's enough for each of them.
+pub fn join_all(all: [Amounts]) -> Amounts {
+  claim every each in all { each.fits_in(result) }
+
+  var joined = Amounts {}
+  for each in all { joined = joined.join(each) }
+  joined
+}
+
 pub type Limit = Int where 0 <= it < max_usage
 
 // None means that there's no limit.

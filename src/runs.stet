@@ -1,6 +1,6 @@
 // What's recorded about one run of a job.
 import json { Json }
-import ./amounts { Limits, Resource, Usage }
+import ./amounts { Amounts, Limits, Resource, Usage }
 
 // The name that all the runs of a recurring job share.
 pub type Kind = Text where not it.is_blank(), "can't be blank"
@@ -25,4 +25,15 @@ pub fn Outcome.describe(self) -> Text {
     :interrupted => "interrupted"
     :at_limit(resources) => "hit its limit on {resources.map(each => each.title).join(" and ")}"
   }
+}
+
+// What the run is known to have needed: its peaks, and more than any limit that it hit.
+pub fn Run.demand(self) -> Usage {
+  Amounts { memory: @demand_for(:memory), files: @demand_for(:files), cpu: @demand_for(:cpu) }
+}
+
+fn Run.demand_for(self, resource: Resource) -> Int {
+  peak = @peaks.get(resource)
+  was_hit = @outcome is :at_limit(resources) and resources.has(resource)
+  if was_hit and @limits.get(resource) is some(limit) { max(peak, limit + 1) } else { peak }
 }
