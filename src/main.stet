@@ -2,6 +2,7 @@
 import cli
 import error
 import io
+import json
 import settings
 import sockets
 import system
@@ -9,6 +10,8 @@ import unix
 import ./amounts { Limit, Limits, max_usage }
 import ./history
 import ./job
+import ./menus
+import ./needs { Margin, MinRuns, Policy, Share }
 import ./reports
 import ./runs { Kind, Run }
 
@@ -22,7 +25,8 @@ Options is cli.Cli { history as "--history FILE", command as "COMMAND" }
 
 type Command =
   | run(program: cli.Setting, arguments: cli.Rest, RunOptions)  // run a job, and record its peaks
-  | history(kind: Kind?)                                        // list the recorded runs
+  | history(kind: Kind?)  // list the recorded runs
+  | plan(PlanOptions)  // choose a menu of classes from the history
 
 data RunOptions {
   kind: Kind,         // which recurring job this is
@@ -38,6 +42,19 @@ RunOptions is cli.Cli {
   cpu as "--cpu DURATION"
 }
 
+data PlanOptions {
+  classes: ClassCount = 3,  // the most classes that the menu may have
+  share: Share = 95,        // how many of a kind's successful runs its class has to cover
+  margin: Margin = 20,      // the room to leave above their peaks
+  min_runs: MinRuns = 5,    // how many successful runs a kind needs before it gets a class
+  out: cli.File?,           // where to save the menu
+}
+
+PlanOptions is cli.Cli {
+  share as "--share PERCENT", margin as "--margin PERCENT", out as "-o --out MENU"
+}
+
+type ClassCount = Int where it >= 1, "has to be at least 1"
 type FileCount = Int where 1 <= it < max_usage
 type CpuTime = Duration where 1s <= it <= 24h * 365 * 1000, "has to be from 1s to 1,000 years"
 data ByteSize { bytes: Limit }
@@ -123,11 +140,24 @@ fn list_runs(path: Path, kind: Kind?) {
   io.write_stdout(reports.history(listed))
 }
 
+fn plan(path: Path, options: PlanOptions) {
+  policy = Policy { share: options.share, margin: options.margin, min_runs: options.min_runs }
+  runs = menus.by_kind(load_runs(path))
+  menu = menus.plan(runs, policy, options.classes)
+  if options.out is some(out) {
+    if io.is_same_file(out.path(), path) { fail error.other("--out is the history itself") }
+    io.save(out.path(), "{json.pretty(json.encode(menu))}\n")
+  }
+
+  io.write_stdout(reports.plan(menu, runs))
+}
+
 fn perform(options: Options) -> u8 {
   path = history_path(options.history)
   match options.command {
     :run(program, arguments, run) => return run_job(path, program, arguments.texts(), run)
     :history(kind) => list_runs(path, kind)
+    :plan(choices) => plan(path, choices)
   }
 
   0

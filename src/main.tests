@@ -1,5 +1,5 @@
 // These tests run the real main on a simulated machine.
-import server/scenarios { CommandResult, run_command, write_file }
+import server/scenarios { CommandResult, check_all_or_nothing, read_file, run_command, write_file }
 
 fn with_tool(scene: fn()) { scenarios.run(main, autostart: false, scene) }
 
@@ -47,5 +47,77 @@ test "a missing history is an error" with scenarios {
   with_tool(() => {
     expect rightsize("history")
       == CommandResult { exit_code: 1, stderr: "rightsize: \"h\": no such file or folder\n" }
+  })
+}
+
+fn write_sample_history() {
+  write_file("h", concat([
+    success("flow", 100).repeat(19),
+    success("flow", 700),
+    success("age", 90, seconds: 8).repeat(5),
+    line("age", `{"failed":1}`, 20, 3, 1),
+    success("surge", 2000, 300, 1500).repeat(20),
+    line("surge", `{"at_limit":["cpu"]}`, 2000, 300, 3600),
+    success("leak", 50).repeat(4),
+    line("leak", `{"at_limit":["files"]}`, 50, 4096, 1),
+  ]))
+}
+
+test "plan prints the menu, and saves it" with scenarios {
+  with_tool(() => {
+    write_sample_history()
+    expect rightsize("plan --classes 2 -o m") == CommandResult {
+      stdout: """
+        class  memory  files    cpu
+        1        120M     64    12s
+        2       2400M    512  1800s
+
+        kind   class             succeeded  hit a limit  other runs
+        age    1                         5            0           1
+        flow   1                        20            0           0
+        leak   keeps its limits          4            1           0
+        surge  2                        20            1           0
+
+        A class covers at least 95% of each of its kinds' successful runs, with a margin of 20%.
+        A kind keeps its existing limits until it has 5 successful runs.
+
+        """,
+    }
+
+    expect read_file("m")?.replace(" ", "").replace("\n", "")
+      == [
+        `{"policy":{"share":95,"margin":20,"min_runs":5},"classes":[`,
+        `{"memory_bytes":125829120,"files":64,"cpu_ms":12000},`,
+        `{"memory_bytes":2516582400,"files":512,"cpu_ms":1800000}],`,
+        `"kinds":{"flow":1,"age":1,"surge":2}}`,
+      ].join("")
+  })
+}
+
+test "an empty history has no classes" with scenarios {
+  with_tool(() => {
+    write_file("h", "")
+    expect rightsize("plan").stdout.starts_with("There are no classes yet.")
+  })
+}
+
+test "plan refuses options that are out of range, and won't overwrite the history" with scenarios {
+  with_tool(() => {
+    write_file("h", success("flow", 100))
+    for options in ["--share 0", "--share 101", "--margin -1", "--classes 0", "--min-runs 0"] {
+      expect rightsize("plan {options}").exit_code == 2
+    }
+
+    expect rightsize("plan -o ./h")
+      == CommandResult { exit_code: 1, stderr: "rightsize: --out is the history itself\n" }
+    expect read_file("h") == success("flow", 100)
+  })
+}
+
+test "whatever fails, the saved menu is the old one or the new one" with scenarios {
+  with_tool(() => {
+    write_sample_history()
+    expect rightsize("plan --classes 1 -o m").exit_code == 0
+    check_all_or_nothing("--history h plan -o m")
   })
 }
