@@ -10,7 +10,7 @@ import unix
 import ./amounts { Limit, Limits, max_usage }
 import ./history
 import ./job
-import ./menus
+import ./menus { Menu }
 import ./needs { Margin, MinRuns, Policy, Share }
 import ./reports
 import ./runs { Kind, Run }
@@ -27,9 +27,11 @@ type Command =
   | run(program: cli.Setting, arguments: cli.Rest, RunOptions)  // run a job, and record its peaks
   | history(kind: Kind?)  // list the recorded runs
   | plan(PlanOptions)  // choose a menu of classes from the history
+  | replay(menu: cli.File)  // show how the recorded runs would go under a menu
 
 data RunOptions {
   kind: Kind,         // which recurring job this is
+  menu: cli.File?,    // a menu from plan, whose class for this kind replaces the existing limits
   memory: ByteSize?,  // its existing limit on address space, such as 8G
   files: FileCount?,  // its existing limit on open descriptors
   cpu: CpuTime?,      // its existing limit on processor time, such as 2h
@@ -37,6 +39,7 @@ data RunOptions {
 
 RunOptions is cli.Cli {
   kind as "--kind NAME"
+  menu as "--menu MENU"
   memory as "--memory SIZE"
   files as "--files N"
   cpu as "--cpu DURATION"
@@ -103,13 +106,29 @@ fn load_runs(path: Path) -> List<Run> {
   loaded.runs
 }
 
+fn load_menu(path: Path) -> Menu {
+  json.decode_saved<Menu>(io.read(path)) catch json.Error(e) {
+    fail error.other("{path.display()} isn't a menu: {e}")
+  }
+}
+
 fn run_job(path: Path, program: cli.Setting, arguments: [Text], options: RunOptions) -> u8 {
-  limits = Limits { memory: options.memory?.bytes, files: options.files, cpu: options.cpu?.ms() }
+  menu = if options.menu is some(file) { load_menu(file.path()) } else { none }
+  class = menu?.limits_for(options.kind)
+  existing = Limits { memory: options.memory?.bytes, files: options.files, cpu: options.cpu?.ms() }
+  limits = menus.limits_to_apply(class, existing)
   history.prepare(path)
 
   // Signals are held until the run is recorded.
   ending = sockets.receive_signals(job.passed_signals, signals => {
     finished = job.run(options.kind, program.setting(), arguments, limits, signals)
+    if class is not none and finished.run.outcome is :failed(_) | :killed(_) {
+      // A refused allocation can look like any other failure.
+      warn(
+        "{options.kind} failed in its class. If it needs more, run it without --menu and plan again"
+      )
+    }
+
     record(path, finished.run)
     finished.ending
   }) catch job.NotStarted(e) {
@@ -158,6 +177,7 @@ fn perform(options: Options) -> u8 {
     :run(program, arguments, run) => return run_job(path, program, arguments.texts(), run)
     :history(kind) => list_runs(path, kind)
     :plan(choices) => plan(path, choices)
+    :replay(menu) => io.write_stdout(reports.replayed(load_menu(menu.path()), load_runs(path)))
   }
 
   0

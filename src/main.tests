@@ -121,3 +121,55 @@ test "whatever fails, the saved menu is the old one or the new one" with scenari
     check_all_or_nothing("--history h plan -o m")
   })
 }
+
+test "replay shows the waste, and each run that would fail" with scenarios {
+  with_tool(() => {
+    write_sample_history()
+    expect rightsize("plan --classes 2 -o m").exit_code == 0
+    expect rightsize("replay m") == CommandResult {
+      stdout: """
+        kind   class             fit  would fail  unknown  memory waste   files waste     cpu waste
+        age    1                   5           0        1   99% ->  25%  100% ->  84%  100% ->  33%
+        flow   1                  19           1        0   99% ->  17%  100% ->  84%  100% ->  17%
+        leak   keeps its limits    4           1        0   99% ->  99%  100% -> 100%  100% -> 100%
+        surge  2                  20           1        0   76% ->  17%   93% ->  41%   58% ->  17%
+        (all)                     48           3        1   89% ->  49%   97% ->  78%   82% ->  40%
+
+        Waste is the share of the limits that went unused, as run -> on this menu, for runs that fit.
+        It leaves out runs with no limit. An unknown run ended without showing what it needed.
+
+        3 runs would have failed:
+        started (UTC)        kind   outcome                          why it would fail
+        2027-01-04 09:00:00  flow   succeeded                        memory: needs 700M, gets 120M
+        2027-01-04 09:00:00  surge  hit its limit on processor time  cpu: needs more than 3600s, gets 1800s
+        2027-01-04 09:00:00  leak   hit its limit on descriptors     its existing limits are too low
+
+        """,
+    }
+  })
+}
+
+test "replay refuses a menu that names a class it doesn't have" with scenarios {
+  with_tool(() => {
+    write_sample_history()
+    write_file(
+      "m",
+      `{"policy":{"share":95,"margin":20,"min_runs":5},"classes":[],"kinds":{"flow":1}}`,
+    )
+    expect rightsize("replay m") == CommandResult {
+      exit_code: 1,
+      stderr: "rightsize: \"m\" isn't a menu: a kind's class isn't on the menu\n",
+    }
+  })
+}
+
+test "run doesn't start a job whose menu or history can't be used" with scenarios {
+  with_tool(() => {
+    expect rightsize("run --kind flow --menu m sim")
+      == CommandResult { exit_code: 125, stderr: "rightsize: \"m\": no such file or folder\n" }
+    expect run_command("--history nowhere/h run --kind flow sim").exit_code == 125
+    for options in ["--memory 0", "--memory lots", "--files 0", "--cpu 10ms"] {
+      expect rightsize("run --kind flow {options} sim").exit_code == 2
+    }
+  })
+}

@@ -1,6 +1,6 @@
 // A menu of classes, and which kind of job is in which.
 import json { Json }
-import ./amounts { Amounts }
+import ./amounts { Amounts, Limit, Limits }
 import ./classes { Job }
 import ./needs { Policy }
 import ./runs { Run }
@@ -13,6 +13,15 @@ pub Menu is Json { is_saved = true }
 
 // Returns none if this kind keeps its existing limits.
 pub fn Menu.limits_for(self, kind: Str) -> Amounts? { @classes[(try @kinds.get(kind)) - 1] }
+
+pub fn limits_to_apply(class: Amounts?, existing: Limits) -> Limits {
+  claim if class is none { result == existing }
+
+  Amounts { memory, files, cpu } = class else return existing
+
+  // An amount that's too high for any run to reach needs no limit.
+  Limits { memory: Limit.of(memory), files: Limit.of(files), cpu: Limit.of(cpu) }
+}
 
 pub type RunsByKind = Map<Text, List<Run>>
 

@@ -1,8 +1,9 @@
 // The tables that the commands print.
 import time
 import unicode
-import ./amounts { Resource }
+import ./amounts { Amounts, Resource }
 import ./menus { Menu, RunsByKind }
+import ./replay { Summary, Waste }
 import ./runs { Run }
 
 fn timestamp(run: Run) -> Text { "{time.date(run.started)} {time.time_of_day(run.started)}" }
@@ -67,5 +68,66 @@ pub fn plan(menu: Menu, history: RunsByKind) -> Text {
     A class covers at least {policy.share}% of each of its kinds' successful runs, with a margin of {policy.margin}%.
     A kind keeps its existing limits until it has {enough}.
 
+    """
+}
+
+fn percent(waste: Waste) -> Text {
+  if waste.percent() is some(share) { "{share}%" } else { "-" }
+}
+
+fn summary_row(kind: Str, class: Str, summary: Summary) -> List<Text> {
+  var row: List<Text> = [kind, class, "{summary.fit}", "{summary.would_fail}", "{summary.unknown}"]
+  row.append(
+    summary.waste.map(waste => "{percent(waste.as_run)} -> {percent(waste.on_menu).pad_start(4)}")
+  )
+  row
+}
+
+// Says which limits of its class a run goes over.
+fn excess(run: Run, class: Amounts?) -> Text {
+  limits = class else return "its existing limits are too low"
+  over = Resource.all.filter(resource => run.demand().get(resource) > limits.get(resource))
+  over
+    .map(resource => {
+      amount = if run.limit_hit(resource) is some(limit) {
+        "more than {resource.show(limit)}"
+      } else {
+        resource.show(run.peaks.get(resource))
+      }
+
+      "{resource.name}: needs {amount}, gets {resource.show(limits.get(resource))}"
+    })
+    .join("; ")
+}
+
+fn failure_table(failures: [Run], menu: Menu) -> Text {
+  if failures.is_empty() { return "No run is known not to fit.\n" }
+
+  var rows: List<List<Text>> = [["started (UTC)", "kind", "outcome", "why it would fail"]]
+  for run in failures {
+    why = excess(run, menu.limits_for(run.kind))
+    rows.push([timestamp(run), run.kind, run.outcome.describe(), why])
+  }
+
+  "{failures.size.with_noun("run", "runs")} would have failed:\n{layout(rows, words_on_left: 4)}"
+}
+
+pub fn replayed(menu: Menu, runs: [Run]) -> Text {
+  var rows: List<List<Text>> = [
+    ["kind", "class", "fit", "would fail", "unknown", "memory waste", "files waste", "cpu waste"],
+  ]
+
+  grouped = menus.by_kind(runs)
+  for kind in grouped.keys().sorted() {
+    rows.push(summary_row(kind, class_name(menu, kind), replay.summarize(grouped[kind], menu)))
+  }
+
+  rows.push(summary_row("(all)", "", replay.summarize(runs, menu)))
+  """
+    {layout(rows, words_on_left: 2)}
+    Waste is the share of the limits that went unused, as run -> on this menu, for runs that fit.
+    It leaves out runs with no limit. An unknown run ended without showing what it needed.
+
+    {failure_table(replay.failures(runs, menu), menu)}
     """
 }

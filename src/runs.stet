@@ -1,6 +1,6 @@
 // What's recorded about one run of a job.
 import json { Json }
-import ./amounts { Amounts, Limits, Resource, Usage }
+import ./amounts { Amounts, Limit, Limits, Resource, Usage }
 
 // The name that all the runs of a recurring job share.
 pub type Kind = Text where not it.is_blank(), "can't be blank"
@@ -34,6 +34,13 @@ pub fn Run.demand(self) -> Usage {
 
 fn Run.demand_for(self, resource: Resource) -> Int {
   peak = @peaks.get(resource)
-  was_hit = @outcome is :at_limit(resources) and resources.has(resource)
-  if was_hit and @limits.get(resource) is some(limit) { max(peak, limit + 1) } else { peak }
+  if @limit_hit(resource) is some(limit) { max(peak, limit + 1) } else { peak }
+}
+
+pub fn Run.limit_hit(self, resource: Resource) -> Limit? {
+  if @outcome is :at_limit(resources) and resources.has(resource) {
+    @limits.get(resource)
+  } else {
+    none
+  }
 }

@@ -166,6 +166,28 @@ signal.raise_signal(signal.SIGINT)
     assert history()[-1]["outcome"] == "interrupted"
 
 
+def test_a_job_gets_its_class_once_it_has_enough_history():
+    os.remove("h")
+    job = python("block = mmap.mmap(-1, 100 << 20); time.sleep(0.3)")
+    options = ["--menu", "menu", "--memory", "8G", "--files", "1000", "--cpu", "2h"]
+    existing = {"memory_bytes": 8192 * M, "files": 1000, "cpu_ms": 7200_000}
+    open("h", "w").close()
+
+    def plan_and_run(command, **expected):
+        subprocess.run([*WRAPPER[:3], "plan", "--min-runs", "2", "-o", "menu"], capture_output=True, check=True)
+        return run(command, *options, **expected)
+
+    assert plan_and_run(job)[0]["limits"] == existing
+    assert plan_and_run(job)[0]["limits"] == existing
+    peak = max(record["peaks"]["memory_bytes"] for record in history())
+    limits = plan_and_run(job)[0]["limits"]
+    assert 1.2 * peak <= limits["memory_bytes"] < 1.2 * peak + M, (peak, limits)
+    assert (limits["files"], limits["cpu_ms"]) == (64, 1000), limits
+
+    _, done = plan_and_run(python("mmap.mmap(-1, 4 << 30)"), code=1, outcome={"failed": 1})
+    assert b"without --menu" in done.stderr, done
+
+
 for name, test in list(globals().items()):
     if name.startswith("test_"):
         test()

@@ -1,0 +1,58 @@
+import ./amounts { Limits, mebibyte }
+import ./needs { Policy }
+import ./runs { Outcome }
+import ./samples { ended, kills, sized, successes }
+
+test "a success fits up to the limit, and no further" {
+  expect verdict(ended(:succeeded, 100), sized(100)) == :fits
+  expect verdict(ended(:succeeded, 101), sized(100)) == :would_fail
+}
+
+test "a run that hit a limit fails under that limit, and is unknown under any higher one" {
+  run = kills(1, 200)[0]
+  expect verdict(run, none) == :would_fail
+  expect verdict(run, sized(200)) == :would_fail
+  expect verdict(run, sized(201)) == :unknown
+  expect verdict(run, sized(100_000)) == :unknown
+}
+
+test "no other unfinished run counts as a fit" {
+  outcome: Outcome = each(:failed(1), :killed(9), :interrupted, :unmeasured)
+  expect verdict(ended(outcome, 50), sized(100)) == :unknown
+  expect verdict(ended(outcome, 150), sized(100)) == :would_fail
+}
+
+test "waste leaves out runs that don't fit, and limits that weren't set" {
+  policy = Policy { share: 50, margin: 0, min_runs: 1 }
+  menu = Menu { policy, classes: [sized(100)], kinds: Map.of_pairs([("flow", 1)]) }
+  limited = Run { ..ended(:succeeded, 80), limits: Limits { memory: 1000 * mebibyte } }
+  waste = summarize(successes(1, 60) + successes(1, 500) + kills(1, 10) + [limited], menu).waste
+  expect waste[0].as_run.percent() == 92
+  expect waste[0].on_menu.percent() == 30
+  expect waste[1].as_run.percent() is none
+}
+
+type Small = Int where 1 <= it <= 20
+type Name = a | b | c
+type Drawn = List<(Name, Small, Bool)> where it.size <= 30
+
+test "no more of a kind's runs would fail on its own menu than the share allows" (
+  drawn: Drawn,
+  share: needs.Share,
+  most_classes: Small,
+) {
+  history = drawn.flat_map(((name, size, was_killed)) => {
+    if was_killed { kills(1, size, name.name) } else { successes(1, size, name.name) }
+  })
+
+  grouped = menus.by_kind(history)
+  menu = menus.plan(grouped, Policy { share, margin: 0, min_runs: 2 }, most_classes)
+  for kind, its_runs in grouped {
+    succeeded = its_runs.count(run => run.outcome is :succeeded)
+    expect menu.kinds.has(kind) == (succeeded >= 2)
+    if succeeded < 2 { continue }
+    summary = summarize(its_runs, menu)
+    expect summary.fit * 100 >= succeeded * share
+    expect summary.would_fail * 100 <= its_runs.size * (100 - share)
+  }
+}
