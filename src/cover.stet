@@ -10,7 +10,16 @@ pub fn cheapest(demands: [Amounts], count: Size) -> Amounts {
   // The search only decides which runs come first, so a mistake in it can't cost any coverage.
   guess = search(demands, count)
   ranked = demands.sorted_by(demand => not demand.fits_in(guess))
-  join_all(ranked[..count])
+  limits = join_all(ranked[..count])
+
+  // The first `count` runs all fit, and sorting changes no count.
+  proof count_range(ranked[..count], demand => not demand.fits_in(limits))
+  prove ranked[..count].count(demand => demand.fits_in(limits)) == count
+  proof count_join(ranked[..count], ranked[count..], demand => demand.fits_in(limits))
+  prove ranked[..count] + ranked[count..] == ranked
+  prove ranked.count(demand => demand.fits_in(limits)) >= count
+  proof permutation_filter(ranked, demands, demand => demand.fits_in(limits))
+  limits
 }
 
 // Tries each limit on descriptors, of which there are few once they're rounded. Under each, it

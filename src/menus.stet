@@ -1,6 +1,6 @@
 // A menu of classes, and which kind of job is in which.
 import json { Json }
-import ./amounts { Amounts, Limit, Limits }
+import ./amounts { Amounts, Limit, Limits, Resource, max_usage }
 import ./classes { Job }
 import ./needs { Policy }
 import ./runs { Run }
@@ -16,6 +16,15 @@ pub fn Menu.limits_for(self, kind: Str) -> Amounts? { @classes[(try @kinds.get(k
 
 pub fn limits_to_apply(class: Amounts?, existing: Limits) -> Limits {
   claim if class is none { result == existing }
+  claim if class is some(amounts) {
+    every resource: Resource {
+      if result.get(resource) is some(limit) {
+        limit == amounts.get(resource)
+      } else {
+        amounts.get(resource) >= max_usage
+      }
+    }
+  }
 
   Amounts { memory, files, cpu } = class else return existing
 
@@ -25,17 +34,44 @@ pub fn limits_to_apply(class: Amounts?, existing: Limits) -> Limits {
 
 pub type RunsByKind = Map<Text, List<Run>>
 
-pub fn by_kind(runs: [Run]) -> RunsByKind { runs.group_by(run => Text(run.kind)) }
+pub fn by_kind(runs: [Run]) -> RunsByKind {
+  claim every run in runs { result.has(run.kind) }
+  claim every kind, group in result { group == runs.filter(run => run.kind == kind) }
+
+  runs.group_by(run => Text(run.kind))
+}
 
 pub fn plan(history: RunsByKind, policy: Policy, most_classes: Int) -> Menu {
   require most_classes >= 1
-  claim result.classes.size <= most_classes
+  claim result.classes.size <= most_classes and result.policy == policy
+  claim every kind, _ in result.kinds { history.has(kind) }
   claim every kind, runs in history {
     (result.limits_for(kind) is not none) == needs.has_enough_history(runs, policy)
   }
 
   claim every kind, runs in history {
-    if result.limits_for(kind) is some(limits) { needs.covers_share(runs, limits, policy) }
+    if result.limits_for(kind) is some(limits) { needs.suits(runs, limits, policy) }
+  }
+
+  jobs = jobs_to_place(history, policy)
+  chosen = classes.choose(jobs.values(), most_classes)
+  menu = Menu { policy, classes: chosen, kinds: assign(jobs, chosen) }
+  prove every kind, runs in history {
+    if menu.limits_for(kind) is some(limits) { needs.suits(runs, limits, policy) }
+  } by {
+    if menu.limits_for(kind) is some(limits) {
+      needs.more_still_suits(runs, jobs[kind].need, limits, policy)
+    }
+  }
+
+  menu
+}
+
+// The kinds that have enough history.
+fn jobs_to_place(history: RunsByKind, policy: Policy) -> Map<Text, Job> {
+  claim every kind, runs in history { result.has(kind) == needs.has_enough_history(runs, policy) }
+  claim every kind, job in result {
+    history.has(kind) and needs.suits(history[kind], job.need, policy)
   }
 
   var jobs = Map<Text, Job>()
@@ -43,11 +79,20 @@ pub fn plan(history: RunsByKind, policy: Policy, most_classes: Int) -> Menu {
     if needs.need(runs, policy) is some(need) { jobs[kind] = Job { need, runs: runs.size } }
   }
 
-  chosen = classes.choose(jobs.values(), most_classes)
+  jobs
+}
+
+// Returns the number of each kind's class.
+fn assign(jobs: Map<Text, Job>, chosen: [Amounts]) -> Map<Text, Int> {
+  claim every kind, _ in jobs { result.has(kind) }
+  claim every kind, number in result {
+    jobs.has(kind) and 1 <= number <= chosen.size and jobs[kind].need.fits_in(chosen[number - 1])
+  }
+
   var kinds = Map<Text, Int>()
   for kind, job in jobs {
     kinds[kind] = 1 + (classes.first_fit(chosen, job.need) else panic("every need has a class"))
   }
 
-  Menu { policy, classes: chosen, kinds }
+  kinds
 }

@@ -102,6 +102,14 @@ fn Meter.limits_hit(self, ending: Ending) -> Limits {
 }
 
 fn Meter.outcome(self, ending: Ending) -> Outcome {
+  claim if result is :succeeded {
+    ending == :exited(0)
+      and not @was_interrupted
+      and not @has_gap
+      and @overrun is none
+      and @neared_by_helpers == Limits {}
+  }
+
   if @was_interrupted { return :interrupted }
 
   hit = @limits_hit(ending)

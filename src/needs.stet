@@ -2,6 +2,7 @@
 import json { Json }
 import ./amounts { Amounts, Usage, mebibyte, ms_per_second, smallest_table }
 import ./cover
+import ./replay { is_known_not_to_fit }
 import ./runs { Run }
 
 pub type Share = Int where 1 <= it <= 100
@@ -30,10 +31,21 @@ pub spec fn covers_share(runs: [Run], limits: Amounts, policy: Policy) -> Bool {
     >= runs.count(run => run.outcome is :succeeded) * policy.share
 }
 
+// The harm to avoid is limits that are already known to kill too many of a job's runs.
+pub spec fn spares_share(runs: [Run], limits: Amounts, policy: Policy) -> Bool {
+  runs.count(
+    run => run.outcome is :succeeded | :at_limit(_) and not is_known_not_to_fit(run, limits)
+  ) * 100 >= runs.count(run => run.outcome is :succeeded | :at_limit(_)) * policy.share
+}
+
+pub spec fn suits(runs: [Run], limits: Amounts, policy: Policy) -> Bool {
+  covers_share(runs, limits, policy) and spares_share(runs, limits, policy)
+}
+
 // Returns none if the job has too little history.
 pub fn need(runs: [Run], policy: Policy) -> Amounts? {
   claim (result is not none) == has_enough_history(runs, policy)
-  claim if result is some(limits) { covers_share(runs, limits, policy) }
+  claim if result is some(limits) { suits(runs, limits, policy) }
 
   successes = runs.filter(run => run.outcome is :succeeded)
   if successes.size < policy.min_runs { return none }
@@ -42,12 +54,41 @@ pub fn need(runs: [Run], policy: Policy) -> Amounts? {
   // Without it, a job that has outgrown its limit would be sized by the runs that were small enough
   // to survive.
   attempts = runs.filter(run => run.outcome is :succeeded | :at_limit(_))
-  enough_for_share(successes, policy).join(enough_for_share(attempts, policy))
+  for_successes = enough_for_share(successes, policy)
+  for_attempts = enough_for_share(attempts, policy)
+  limits = for_successes.join(for_attempts)
+
+  proof count_in_filter(
+    runs,
+    run => run.outcome is :succeeded,
+    run => has_room(run, for_successes, policy.margin),
+    run => run.outcome is :succeeded and has_margin(run.peaks, limits, policy.margin),
+  )
+  proof count_in_filter(
+    runs,
+    run => run.outcome is :succeeded | :at_limit(_),
+    run => has_room(run, for_attempts, policy.margin),
+    run => run.outcome is :succeeded | :at_limit(_) and not is_known_not_to_fit(run, limits),
+  )
+  limits
+}
+
+spec fn has_room(run: Run, limits: Amounts, margin: Int) -> Bool {
+  has_margin(run.peaks, limits, margin) and not is_known_not_to_fit(run, limits)
 }
 
 fn enough_for_share(runs: [Run], policy: Policy) -> Amounts {
+  claim runs.count(run => has_room(run, result, policy.margin)) * 100 >= runs.size * policy.share
+
   demands = runs.map(run => padded(run.demand(), policy.margin))
-  cover.cheapest(demands, (demands.size * policy.share).ceil_div(100))
+  limits = cover.cheapest(demands, (demands.size * policy.share).ceil_div(100))
+  proof count_in_step(
+    demands,
+    runs,
+    demand => demand.fits_in(limits),
+    run => has_room(run, limits, policy.margin),
+  )
+  limits
 }
 
 // Adds the margin, and rounds up to whole mebibytes and seconds.
@@ -72,4 +113,49 @@ fn table_for(files: Int) -> Int {
   var size = smallest_table
   while size < files { size *= 2 }
   size
+}
+
+// Limits that suit a job still do when they're raised, as they are for the others in its class.
+pub proof fn more_still_suits(runs: [Run], low: Amounts, high: Amounts, policy: Policy) {
+  require suits(runs, low, policy), low.fits_in(high)
+  claim suits(runs, high, policy)
+
+  count_in_step(
+    runs,
+    runs,
+    run => run.outcome is :succeeded and has_margin(run.peaks, low, policy.margin),
+    run => run.outcome is :succeeded and has_margin(run.peaks, high, policy.margin),
+  )
+  count_in_step(
+    runs,
+    runs,
+    run => run.outcome is :succeeded | :at_limit(_) and not is_known_not_to_fit(run, low),
+    run => run.outcome is :succeeded | :at_limit(_) and not is_known_not_to_fit(run, high),
+  )
+}
+
+proof fn count_in_step<A: Exact, B: Exact>(xs: [A], ys: [B], f: fn(A) -> Bool, g: fn(B) -> Bool) {
+  require xs.size == ys.size,
+    every at in 0..xs.size {
+      if f(xs[at]) { g(ys[at]) }
+    }
+
+  claim xs.count(f) <= ys.count(g)
+
+  if xs.size > 0 { count_in_step(xs[..xs.size - 1], ys[..ys.size - 1], f, g) }
+}
+
+proof fn count_in_filter<T: Exact>(
+  xs: [T],
+  keep: fn(T) -> Bool,
+  f: fn(T) -> Bool,
+  g: fn(T) -> Bool,
+) {
+  require every x in xs {
+    if keep(x) and f(x) { g(x) }
+  }
+
+  claim xs.filter(keep).count(f) <= xs.count(g)
+
+  if xs.size > 0 { count_in_filter(xs[..xs.size - 1], keep, f, g) }
 }
