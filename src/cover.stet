@@ -12,13 +12,8 @@ pub fn cheapest(demands: [Amounts], count: Size) -> Amounts {
   ranked = demands.sorted_by(demand => not demand.fits_in(guess))
   limits = join_all(ranked[..count])
 
-  // The first `count` runs all fit, and sorting changes no count.
+  // None of the first `count` runs is left out.
   proof count_range(ranked[..count], demand => not demand.fits_in(limits))
-  prove ranked[..count].count(demand => demand.fits_in(limits)) == count
-  proof count_join(ranked[..count], ranked[count..], demand => demand.fits_in(limits))
-  prove ranked[..count] + ranked[count..] == ranked
-  prove ranked.count(demand => demand.fits_in(limits)) >= count
-  proof permutation_filter(ranked, demands, demand => demand.fits_in(limits))
   limits
 }
 

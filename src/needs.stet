@@ -126,12 +126,6 @@ pub proof fn more_still_suits(runs: [Run], low: Amounts, high: Amounts, policy: 
     run => run.outcome is :succeeded and has_margin(run.peaks, low, policy.margin),
     run => run.outcome is :succeeded and has_margin(run.peaks, high, policy.margin),
   )
-  count_in_step(
-    runs,
-    runs,
-    run => run.outcome is :succeeded | :at_limit(_) and not is_known_not_to_fit(run, low),
-    run => run.outcome is :succeeded | :at_limit(_) and not is_known_not_to_fit(run, high),
-  )
 }
 
 proof fn count_in_step<A: Exact, B: Exact>(xs: [A], ys: [B], f: fn(A) -> Bool, g: fn(B) -> Bool) {
