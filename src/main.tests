@@ -173,3 +173,11 @@ test "run doesn't start a job whose menu or history can't be used" with scenario
     }
   })
 }
+
+test "every report can be printed for any history" (runs: List<Run>, policy: Policy) {
+  grouped = menus.by_kind(runs)
+  menu = menus.plan(grouped, policy, 2)
+  expect reports.history(runs).lines().size == runs.size + 1
+  expect reports.plan(menu, grouped).ends_with(".\n")
+  expect reports.replayed(menu, runs).contains("(all)")
+}

@@ -3,6 +3,7 @@
 import json
 import os
 import pty
+import resource
 import signal
 import subprocess
 import sys
@@ -76,6 +77,16 @@ sys.exit(3)
 def test_limits_are_applied_and_recorded():
     record, _ = run(["sleep", "0.3"], "--memory", "1G", "--files", "200", "--cpu", "1m")
     assert record["limits"] == {"memory_bytes": 1024 * M, "files": 200, "cpu_ms": 60000}, record
+
+
+def test_inherited_limits_are_kept_and_cannot_be_exceeded():
+    inherit = lambda: resource.setrlimit(resource.RLIMIT_NOFILE, (300, 500))
+    job = shell("ulimit -Sn; sleep 0.3", [])
+    record, done = run(job, preexec_fn=inherit)
+    assert (record["limits"]["files"], done.stdout, done.stderr) == (300, b"300\n", b""), (record, done)
+    record, done = run(job, "--files", "900", preexec_fn=inherit)
+    assert (record["limits"]["files"], done.stdout) == (500, b"500\n"), (record, done)
+    assert b"hard limit on files" in done.stderr, done
 
 
 def test_running_out_of_each_resource():
