@@ -3,7 +3,7 @@
 ## Open questions
 - **What is a job's "existing limit"?** Taken to be whatever its `run` line asks for, or else what it inherits. Limits are Linux's resource limits, which bind each process and not a whole job, so a peak is that of the job's hungriest process.
 - **What does a run killed at a limit count as, if not as evidence?** Ignoring it would leave a job that has outgrown its limit stuck there, since only its small runs succeed. So it counts as a run that needed more than that limit, and can only raise a job's need. It's subject to the requested share like any other run, so one runaway in twenty doesn't size a job at 95%.
-- **How is a run known to have died at a limit?** Linux only says so for processor time. The rest is inferred from how near the run came. One large allocation that's refused far below the limit looks like any other failure: it's never evidence, but it doesn't raise the need either.
+- **How is a run known to have died at a limit?** Linux only says so for processor time. The rest is inferred from how near the run came. One large allocation that's refused far below the limit looks like any other failure: it's never evidence, but it doesn't raise the need either. If a script ignores such a failure and exits with 0, it's taken at its word, since /proc shows nothing else.
 
 ## Rules that must always hold
 1. My job's class covers the requested share of its successful runs, in all three resources at once, with the stated margin on top.
@@ -13,3 +13,17 @@
 5. A replay names every past run that's known not to fit the menu.
 6. Wrapping a job doesn't change it: it keeps its arguments, streams, signals and exit code.
 7. No recorded run is lost, even when jobs end together or the machine crashes.
+
+## Other rules
+- A run that doesn't exit with 0 has hit each limit that any of its processes came within 10% of. For processor time, it's given a further quarter of a second. For descriptors, it's the count of open ones that matters.
+- A run that exits with 0 has still hit a limit if a helper process came that near, since a helper's ending can't be seen, or if the main process went past its processor time.
+- A job gets SIGXCPU at its limit on processor time, and SIGKILL after 5 more seconds of it. The other two limits are hard. A limit above an inherited hard limit is lowered to that, with a warning.
+- SIGTERM, SIGINT, SIGHUP, SIGQUIT, SIGUSR1 and SIGUSR2 are passed to the job's main process, and the run is then recorded as interrupted, however it exits. SIGINT and SIGQUIT aren't passed on in a terminal's foreground, where the job gets them anyway.
+- A job that's killed by a signal gives 128 plus its number, but SIGINT ends the wrapper by SIGINT too. If the wrapper is killed with SIGKILL, so is the job's main process, and nothing is recorded.
+- A run that exits with 0 is "not measured", and isn't evidence, if it was seen fewer than five times (about 5 ms), if one of its processes couldn't be read, or if a helper was still running a second after it ended. That helper is left to run.
+- The peak of descriptors is one more than the highest number open, since that's what the limit binds, and includes inherited ones. If the kernel's table shows a burst that no look saw, it's the table's size.
+- A class has whole mebibytes, whole seconds, and a power of two of descriptors, from 64 up. It replaces all three existing limits, and may be higher than they are.
+- Waste counts the three resources equally, and weighs each kind by its number of runs. The whole history counts, however old.
+- If a run can't be recorded once it has ended, the wrapper says so and keeps the job's exit code.
+- A damaged line of history is skipped with a warning, which doesn't change the exit code.
+- A job doesn't get environment variables whose names begin with STET_.
