@@ -149,6 +149,26 @@ test "replay shows the waste, and each run that would fail" with scenarios {
   })
 }
 
+test "replay lists equal runs once each, in the order that they were recorded" with scenarios {
+  with_tool(() => {
+    write_file("h", success("flow", 100).repeat(5) + success("age", 100).repeat(5))
+    expect rightsize("plan -o m").exit_code == 0
+
+    large = success("flow", 700)
+    write_file("h", concat([large, success("age", 900), large, large, success("flow", 300)]))
+    expect rightsize("replay m").stdout.ends_with("""
+      5 runs would have failed:
+      started (UTC)        kind  outcome    why it would fail
+      2027-01-04 09:00:00  flow  succeeded  memory: needs 700M, gets 120M
+      2027-01-04 09:00:00  age   succeeded  memory: needs 900M, gets 120M
+      2027-01-04 09:00:00  flow  succeeded  memory: needs 700M, gets 120M
+      2027-01-04 09:00:00  flow  succeeded  memory: needs 700M, gets 120M
+      2027-01-04 09:00:00  flow  succeeded  memory: needs 300M, gets 120M
+
+      """)
+  })
+}
+
 test "replay refuses a menu that names a class it doesn't have" with scenarios {
   with_tool(() => {
     write_sample_history()

@@ -24,10 +24,14 @@ pub spec fn is_known_not_to_fit(run: Run, class: Amounts?) -> Bool {
   }
 }
 
+spec fn is_known_to_fit(run: Run, class: Amounts?) -> Bool {
+  run.outcome is :succeeded and not is_known_not_to_fit(run, class)
+}
+
 // With no class, a run has the limits that it really had.
 pub fn verdict(run: Run, class: Amounts?) -> Verdict {
   claim (result is :would_fail) == is_known_not_to_fit(run, class)
-  claim (result is :fits) == (run.outcome is :succeeded and not is_known_not_to_fit(run, class))
+  claim (result is :fits) == is_known_to_fit(run, class)
 
   is_too_large = if class is some(limits) {
     not run.demand().fits_in(limits)
@@ -40,11 +44,7 @@ pub fn verdict(run: Run, class: Amounts?) -> Verdict {
 
 // The runs that would have failed, in their order.
 pub fn failures(runs: [Run], menu: Menu) -> List<Run> {
-  claim every run in runs {
-    if is_known_not_to_fit(run, menu.limits_for(run.kind)) { result.has(run) }
-  }
-
-  claim every run in result { is_known_not_to_fit(run, menu.limits_for(run.kind)) }
+  claim result == runs.filter(run => is_known_not_to_fit(run, menu.limits_for(run.kind)))
 
   runs.filter(run => verdict(run, menu.limits_for(run.kind)) is :would_fail)
 }
@@ -72,6 +72,10 @@ pub data Comparison { as_run: Waste = Waste {}, on_menu: Waste = Waste {} }
 pub data Summary { fit: Int = 0, would_fail: Int = 0, unknown: Int = 0, waste: [Comparison; 3] }
 
 pub fn summarize(runs: [Run], menu: Menu) -> Summary {
+  claim result.would_fail == runs.count(run => is_known_not_to_fit(run, menu.limits_for(run.kind)))
+  claim result.fit == runs.count(run => is_known_to_fit(run, menu.limits_for(run.kind)))
+  claim result.fit + result.would_fail + result.unknown == runs.size
+
   var summary = Summary { waste: [Comparison {}; 3] }
   for run in runs {
     class = menu.limits_for(run.kind)

@@ -2,6 +2,7 @@
 # Plans and replays a large history, and checks the results against SPEC.md's rules, run by run.
 # The numbers of runs and kinds can be given as arguments.
 import collections
+import datetime
 import json
 import os
 import random
@@ -18,13 +19,14 @@ rng = random.Random(1)
 sizes = [{field: limit / 2 ** rng.uniform(2, 10) for field, limit in EXISTING.items()} for _ in range(KINDS)]
 runs = []
 for _ in range(RUNS):
+    started = datetime.datetime(2027, 1, 1) + datetime.timedelta(seconds=rng.randrange(10**7))
     kind = int(KINDS * rng.random() ** 3)
     peaks = {field: min(int(size * rng.lognormvariate(0, 0.3)), EXISTING[field]) for field, size in sizes[kind].items()}
     limits, outcome = dict(EXISTING), rng.choices(["succeeded", {"failed": 1}, "hit"], [94, 3, 3])[0]
     if outcome == "hit":
         resource = rng.choice(list(FIELDS))
         outcome, limits[FIELDS[resource]] = {"at_limit": [resource]}, peaks[FIELDS[resource]]
-    runs.append({"kind": f"k{kind}", "started": "2027-01-04T09:00:00Z", "outcome": outcome, "peaks": peaks, "limits": limits})
+    runs.append({"kind": f"k{kind}", "started": f"{started.isoformat()}Z", "outcome": outcome, "peaks": peaks, "limits": limits})
 
 with open("h", "w") as file:
     file.writelines(json.dumps(run) + "\n" for run in runs)
@@ -66,5 +68,17 @@ def would_fail(run):
     return any(run["peaks"][f] > limits[f] for f in limits) or any(limits[f] <= run["limits"][f] for f in hit)
 
 
-listed = [line.split()[2] for line in rightsize("replay menu") if line.startswith("2027-")]
-assert listed == [run["kind"] for run in runs if would_fail(run)]
+rows = [line.replace("keeps its limits", "-").split() for line in rightsize("replay menu")]
+listed = [(f"{row[0]}T{row[1]}Z", row[2]) for row in rows if row and row[0].startswith("2027-")]
+assert listed == [(run["started"], run["kind"]) for run in runs if would_fail(run)]
+
+# The columns are fit, would fail and unknown.
+counts = collections.defaultdict(lambda: [0, 0, 0])
+for run in runs:
+    column = 1 if would_fail(run) else 0 if run["outcome"] == "succeeded" else 2
+    counts[run["kind"]][column] += 1
+    counts["(all)"][column] += 1
+
+*kinds, total = rows[1 : rows.index([])]
+assert list(map(int, total[1:4])) == counts.pop("(all)"), total
+assert [(row[0], list(map(int, row[2:5]))) for row in kinds] == sorted(counts.items())
