@@ -1,18 +1,11 @@
 // Turns the snapshots of a job's processes into its peaks and its outcome.
 import ./amounts { Amounts, Limit, Limits, Resource, Usage, smallest_table }
+import ./nearness { if_near, stays_clear }
 import ./procfs { Snapshot }
 import ./runs { Kind, Outcome, Run }
 
 // A job that's seen fewer times than this may not even have loaded its libraries yet.
 const min_sightings = 5
-
-// Linux doesn't report a refused allocation or descriptor, so a process that got this near to a
-// limit is taken to have hit it, unless it's known to have succeeded.
-const near_percent = 90
-
-// On a crowded machine, a process may be killed this many milliseconds of processor time after it
-// was last seen.
-const unseen_cpu = 250
 
 pub type Ending = exited(Int) | killed(Int)
 
@@ -72,10 +65,6 @@ pub fn Meter.note_gap(edit self) { @has_gap = true }
 // Notes that the job was asked to stop. It may then exit with 0 and its work undone.
 pub fn Meter.note_interruption(edit self) { @was_interrupted = true }
 
-fn if_near(used: Int, limit: Limit?) -> Limit? {
-  if used * 100 >= (try limit) * near_percent { limit } else { none }
-}
-
 // The kernel enforces a limit by a rougher clock than the one in /proc, so a process may be sent
 // SIGXCPU while it seems to have time left. But the kernel then adds a second to its limit. A
 // process that has used little of its time has raised the limit itself.
@@ -86,12 +75,21 @@ fn overrun(process: Snapshot, earlier_limit: Limit?) -> Limit? {
 }
 
 fn Meter.neared_by(self, process: Snapshot) -> Limits {
-  cpu = process.usage.cpu + unseen_cpu
+  // A process that runs in a class is suspected exactly when it doesn't stay clear of that class.
+  claim if process.limits is Limits { memory: some(memory), files: some(files), cpu: some(cpu) }
+      and @starting_limits == process.limits {
+    (result == Limits {}) == stays_clear(
+      Amounts { ..process.usage, files: process.open_files },
+      Amounts { memory, files, cpu },
+    )
+  }
+
+  time = process.usage.cpu
   Limits {
-    memory: if_near(process.usage.memory, process.limits.memory),
+    memory: if_near(:memory, process.usage.memory, process.limits.memory),
     // A shell keeps its script at the highest number allowed, so only the count shows a shortage.
-    files: if_near(process.open_files, process.limits.files),
-    cpu: if_near(cpu, @starting_limits?.cpu) else if_near(cpu, process.limits.cpu),
+    files: if_near(:files, process.open_files, process.limits.files),
+    cpu: if_near(:cpu, time, @starting_limits?.cpu) else if_near(:cpu, time, process.limits.cpu),
   }
 }
 

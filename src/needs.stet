@@ -2,6 +2,7 @@
 import json { Json }
 import ./amounts { Amounts, Usage, mebibyte, ms_per_second, smallest_table }
 import ./cover
+import ./nearness { stays_clear }
 import ./replay { is_known_not_to_fit }
 import ./runs { Run }
 
@@ -25,9 +26,13 @@ pub spec fn has_enough_history(runs: [Run], policy: Policy) -> Bool {
   runs.count(run => run.outcome is :succeeded) >= policy.min_runs
 }
 
+// A run isn't covered by limits that it would be recorded as hitting if it ran again.
+pub spec fn covers(run: Run, limits: Amounts, margin: Int) -> Bool {
+  has_margin(run.peaks, limits, margin) and stays_clear(run.peaks, limits)
+}
+
 pub spec fn covers_share(runs: [Run], limits: Amounts, policy: Policy) -> Bool {
-  runs.count(run => run.outcome is :succeeded and has_margin(run.peaks, limits, policy.margin))
-      * 100
+  runs.count(run => run.outcome is :succeeded and covers(run, limits, policy.margin)) * 100
     >= runs.count(run => run.outcome is :succeeded) * policy.share
 }
 
@@ -62,7 +67,7 @@ pub fn need(runs: [Run], policy: Policy) -> Amounts? {
     runs,
     run => run.outcome is :succeeded,
     run => has_room(run, for_successes, policy.margin),
-    run => run.outcome is :succeeded and has_margin(run.peaks, limits, policy.margin),
+    run => run.outcome is :succeeded and covers(run, limits, policy.margin),
   )
   proof count_in_filter(
     runs,
@@ -74,13 +79,13 @@ pub fn need(runs: [Run], policy: Policy) -> Amounts? {
 }
 
 spec fn has_room(run: Run, limits: Amounts, margin: Int) -> Bool {
-  has_margin(run.peaks, limits, margin) and not is_known_not_to_fit(run, limits)
+  covers(run, limits, margin) and not is_known_not_to_fit(run, limits)
 }
 
 fn enough_for_share(runs: [Run], policy: Policy) -> Amounts {
   claim runs.count(run => has_room(run, result, policy.margin)) * 100 >= runs.size * policy.share
 
-  demands = runs.map(run => padded(run.demand(), policy.margin))
+  demands = runs.map(run => room_for(run, policy.margin))
   limits = cover.cheapest(demands, (demands.size * policy.share).ceil_div(100))
   proof count_in_step(
     demands,
@@ -91,20 +96,31 @@ fn enough_for_share(runs: [Run], policy: Policy) -> Amounts {
   limits
 }
 
-// Adds the margin, and rounds up to whole mebibytes and seconds.
+fn room_for(run: Run, margin: Margin) -> Amounts {
+  claim has_room(run, result, margin)
+
+  padded(run.demand(), margin).join(rounded(nearness.lowest_clear(run.peaks)))
+}
+
 fn padded(usage: Usage, margin: Margin) -> Amounts {
   claim has_margin(usage, result, margin)
 
-  Amounts {
-    memory: with_margin(usage.memory, margin).round_up(mebibyte),
-    files: table_for(with_margin(usage.files, margin)),
-    cpu: with_margin(usage.cpu, margin).round_up(ms_per_second),
-  }
+  rounded(Amounts {
+    memory: with_margin(usage.memory, margin),
+    files: with_margin(usage.files, margin),
+    cpu: with_margin(usage.cpu, margin),
+  })
 }
 
-// Linux takes a limit of 0 to mean that nothing can run, so this is at least 1.
-fn with_margin(amount: Int, margin: Margin) -> Int {
-  max((amount * (100 + margin)).ceil_div(100), 1)
+fn with_margin(amount: Int, margin: Margin) -> Int { (amount * (100 + margin)).ceil_div(100) }
+
+// Rounds up to whole mebibytes, tables and seconds.
+fn rounded(amounts: Amounts) -> Amounts {
+  Amounts {
+    memory: amounts.memory.round_up(mebibyte),
+    files: table_for(amounts.files),
+    cpu: amounts.cpu.round_up(ms_per_second),
+  }
 }
 
 // A burst of descriptors can only go unseen if it stays within the table that the kernel had
@@ -123,8 +139,8 @@ pub proof fn more_still_suits(runs: [Run], low: Amounts, high: Amounts, policy: 
   count_in_step(
     runs,
     runs,
-    run => run.outcome is :succeeded and has_margin(run.peaks, low, policy.margin),
-    run => run.outcome is :succeeded and has_margin(run.peaks, high, policy.margin),
+    run => run.outcome is :succeeded and covers(run, low, policy.margin),
+    run => run.outcome is :succeeded and covers(run, high, policy.margin),
   )
 }
 

@@ -1,4 +1,7 @@
-import ./amounts { max_usage }
+import ./amounts { Limits, max_usage }
+import ./menus
+import ./meter { Meter }
+import ./procfs { Snapshot }
 import ./samples { ended, kills, sized, successes }
 
 const usual = Policy { share: 90, margin: 20, min_runs: 5 }
@@ -42,4 +45,38 @@ test "descriptors are rounded up to a whole table" {
 test "the largest peaks take the largest margin" {
   largest = Amounts { memory: max_usage, files: max_usage, cpu: max_usage }
   expect padded(largest, 1000).memory == max_usage * 11
+}
+
+test "a small margin still leaves a run clear of its class" {
+  policy = Policy { ..usual, margin: each(0, 10, 11) }
+  expect need(successes(5, 900), policy) == sized(1001)
+  expect need(successes(5, 900), Policy { ..usual, margin: 12 }) == sized(1008)
+}
+
+// What's recorded of a script that exits with 0, and whose solver has these peaks.
+fn script_run(peaks: Usage, limits: Limits) -> Run {
+  var watching = Meter.new()
+  for _ in 0..10 { watching.add_main(Snapshot { limits }) }
+  watching.add_helper(Snapshot { usage: peaks, open_files: peaks.files, limits })
+  watching.finish("flow", Moment.epoch(), :exited(0))
+}
+
+fn expect_class_to_last(peaks: Usage, margin: Margin) {
+  policy = Policy { share: 100, margin, min_runs: 1 }
+  first = script_run(peaks, Limits {})
+  class = need([first], policy)
+  again = script_run(peaks, menus.limits_to_apply(class, Limits {}))
+  expect again.outcome == :succeeded
+  expect need([first, again], policy) == class
+}
+
+test "a script succeeds in the class that was planned for it, and keeps that class" {
+  expect_class_to_last(Amounts { memory: 309_688 * 1024 }, 10)
+  expect_class_to_last(Amounts { files: 58 }, 10)
+  expect_class_to_last(Amounts { cpu: 700 }, 20)
+  expect_class_to_last(Amounts {}, 0)
+}
+
+test "any script succeeds in its class, at any margin" (peaks: Usage, margin: Margin) {
+  expect_class_to_last(peaks, margin)
 }

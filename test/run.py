@@ -26,6 +26,10 @@ def history():
         return [json.loads(line) for line in lines]
 
 
+def rightsize(*arguments):
+    return subprocess.check_output([*WRAPPER[:3], *arguments])
+
+
 def run(command, *options, code=0, outcome="succeeded", **more):
     done = subprocess.run([*WRAPPER, *options, "--", *command], capture_output=True, timeout=60, **more)
     record = history()[-1]
@@ -185,7 +189,7 @@ def test_a_job_gets_its_class_once_it_has_enough_history():
     open("h", "w").close()
 
     def plan_and_run(command, **expected):
-        subprocess.run([*WRAPPER[:3], "plan", "--min-runs", "2", "-o", "menu"], capture_output=True, check=True)
+        rightsize("plan", "--min-runs", "2", "-o", "menu")
         return run(command, *options, **expected)
 
     assert plan_and_run(job)[0]["limits"] == existing
@@ -197,6 +201,28 @@ def test_a_job_gets_its_class_once_it_has_enough_history():
 
     _, done = plan_and_run(python("mmap.mmap(-1, 4 << 30)"), code=1, outcome={"failed": 1})
     assert b"without --menu" in done.stderr, done
+
+
+def test_a_script_succeeds_in_its_class_and_keeps_it():
+    # With only the margin on top, these peaks of 302.43M and 0.7 s would be near their classes.
+    large = "block = mmap.mmap(-1, (309_688 << 10) - int(open('/proc/self/statm').read().split()[0]) * mmap.PAGESIZE)"
+    for margin, work in [("10", large), ("20", "while time.process_time() < 0.7: pass")]:
+        os.remove("h")
+        script = shell('set -e; "$@"; echo solved', python(work + "\ntime.sleep(0.3)"))
+
+        def plan():
+            rightsize("plan", "--min-runs", "2", "--margin", margin, "-o", "menu")
+            with open("menu") as menu:
+                return json.load(menu)["classes"]
+
+        for _ in range(2):
+            run(script)
+        classes = plan()
+        for _ in range(2):
+            record, done = run(script, "--menu", "menu")
+            assert ([record["limits"]], done.stderr) == (classes, b""), (record, done)
+        assert b"No run is known not to fit." in rightsize("replay", "menu")
+        assert plan() == classes
 
 
 for name, test in list(globals().items()):
