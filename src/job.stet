@@ -66,13 +66,13 @@ type Watcher {
   meter: Meter,
   main: Int,
   // The children that this process had before the job, such as a shell's `>(tee log)`.
-  bystanders: List<Int>,
+  bystanders: Set<Int>,
 }
 
 // Shows the meter each of the job's processes. Returns true if any is still running.
 fn Watcher.sample(edit self) -> Bool {
   var waiting: List<Int> = [Process.pid()]
-  var visited = Set.of(@bystanders), is_running = false
+  var visited = copy @bystanders, is_running = false
   while waiting.pop() is some(pid) {
     if not visited.add(pid) { continue }
     found = procfs.snapshot(pid) catch _ {
@@ -90,11 +90,20 @@ fn Watcher.sample(edit self) -> Bool {
   is_running
 }
 
+// Waits for one of the job's processes that has ended, and notes its peak of resident memory.
+fn Watcher.reap(edit self, child: exec.Child) -> exec.StopResult {
+  if Exec.resource_usage(child) is :ok(_, _, some(bytes)) { @meter.add_resident_peak(bytes) }
+  exec.wait_for_end(child)
+}
+
 // Each orphan that has exited holds a process ID until it's waited for.
-fn reap_orphans() {
+fn Watcher.reap_orphans(edit self) {
   :ok(pids) = Exec.unreaped() else return
   for pid in pids {
-    if Exec.take_adopted(pid) is :ok(orphan) { _ = exec.wait_for_end(orphan) }
+    :ok(orphan) = Exec.take_adopted(pid) else continue
+
+    // Once a bystander is gone, a helper may be given its process ID.
+    _ = if @bystanders.swap_remove(pid) { exec.wait_for_end(orphan) } else { @reap(orphan) }
   }
 }
 
@@ -127,7 +136,7 @@ fn Watcher.watch(edit self, child: exec.Child, signals: sockets.SignalQueue) {
     has_ended = Exec.has_ended(child)
     before = processor_time()
     _ = @sample()
-    reap_orphans()
+    @reap_orphans()
 
     wait = pause(Clock.monotonic() - began, processor_time() - before)
     _ = tasks.limit_waits(wait, () => Exec.wait_without_reaping(child))
@@ -159,18 +168,17 @@ pub fn run(
 
   started = Clock.now().round_down(1s)
   child = start(program, arguments, limits)
-  var watcher = Watcher { meter: Meter.new(), main: Exec.pid(child), bystanders: me.children }
+  bystanders = Set.of(me.children)
+  var watcher = Watcher { meter: Meter.new(), main: Exec.pid(child), bystanders }
   watcher.watch(child, signals)
   watcher.watch_leftovers()
+  watcher.reap_orphans()
 
-  edit meter = watcher.meter
-  if Exec.resource_usage(child) is :ok(_, _, some(bytes)) { meter.add_resident_peak(bytes) }
-
-  ending: Ending = match exec.wait_for_end(child) {
+  ending: Ending = match watcher.reap(child) {
     :exited(code) => :exited(code)
     :killed(signal) => :killed(signal)
     :gone | :timed_out => panic("the job has ended, and nothing else waits for it")
   }
 
-  Finished { run: meter.finish(kind, started, ending), ending }
+  Finished { run: watcher.meter.finish(kind, started, ending), ending }
 }

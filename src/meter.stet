@@ -1,11 +1,14 @@
 // Turns the snapshots of a job's processes into its peaks and its outcome.
-import ./amounts { Amounts, Limit, Limits, Resource, Usage, smallest_table }
+import ./amounts { Amounts, Limit, Limits, Resource, Usage, max_usage, mebibyte, smallest_table }
 import ./nearness { if_near, stays_clear }
 import ./procfs { Snapshot }
 import ./runs { Kind, Outcome, Run }
 
 // A job that's seen fewer times than this may not even have loaded its libraries yet.
 const min_sightings = 5
+
+// A process touches a few more pages just by exiting.
+const least_late_growth = mebibyte
 
 pub type Ending = exited(Int) | killed(Int)
 
@@ -23,6 +26,9 @@ pub type Meter {
   starting_limits: Limits? = none,
   seen: Usage = Amounts {},
   table_size: Size = 0,
+  // The highest peak of resident memory that a snapshot saw, and that the kernel reported later.
+  seen_resident: Size = 0,
+  final_resident: Limit = 0,
   // The limit on processor time, if the main process went past it.
   overrun: Limit? = none,
   // The limits that were neared. A process may have set its own.
@@ -51,12 +57,16 @@ pub fn Meter.add_helper(edit self, process: Snapshot) {
 fn Meter.add(edit self, process: Snapshot) {
   @seen = @seen.join(process.usage)
   @table_size = max(@table_size, process.table_size)
+  @seen_resident = max(@seen_resident, process.resident_peak)
 }
 
-// The kernel keeps the peak of resident memory after a process is gone. The address space was at
-// least that large, even if no snapshot saw it.
+// The kernel keeps the peak of resident memory after a process is gone, but not of address space.
 pub fn Meter.add_resident_peak(edit self, bytes: Int) {
-  if Limit.of(bytes) is some(memory) { @seen = @seen.join(Amounts { memory }) } else { @note_gap() }
+  if Limit.of(bytes) is some(memory) {
+    @final_resident = max(@final_resident, memory)
+  } else {
+    @note_gap()
+  }
 }
 
 // Notes that part of the job couldn't be watched.
@@ -121,6 +131,15 @@ fn Meter.outcome(self, ending: Ending) -> Outcome {
   }
 }
 
+// Memory that was filled after the last snapshot may all have been new address space, up to the
+// limit. If it was already reserved, this errs on the high side.
+fn Meter.peak_memory(self, limit: Limit?) -> Size {
+  known = max(@seen.memory, @final_resident)
+  growth = @final_resident - @seen_resident
+  if growth < least_late_growth { return known }
+  max(known, min(@seen.memory + growth, limit else max_usage))
+}
+
 // A table that's larger than any descriptor that was seen called for shows a burst between two
 // snapshots. Its size is then the only bound on that burst.
 fn Meter.peak_files(self, limit: Limit?) -> Size {
@@ -130,6 +149,6 @@ fn Meter.peak_files(self, limit: Limit?) -> Size {
 
 pub fn Meter.finish(self, kind: Kind, started: Moment, ending: Ending) -> Run {
   limits = @limits_hit(ending).or_else(@starting_limits else Limits {})
-  peaks = Amounts { ..@seen, files: @peak_files(limits.files) }
+  peaks = Amounts { ..@seen, memory: @peak_memory(limits.memory), files: @peak_files(limits.files) }
   Run { kind, started, outcome: @outcome(ending), peaks, limits }
 }

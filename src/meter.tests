@@ -26,6 +26,31 @@ test "each peak is that of the hungriest process, and outlasts it" {
   expect meter.run().peaks.memory == 700
 }
 
+// The peak that's recorded of a solver that was last seen holding 42M, with 2M of that resident.
+fn peak_after(resident: Limit, limit: Limit? = none) -> Int {
+  var meter = Meter.new()
+  meter.add_main(Snapshot {
+    usage: Amounts { memory: 42 * mebibyte },
+    resident_peak: 2 * mebibyte,
+    limits: Limits { memory: limit },
+  })
+
+  meter.add_resident_peak(resident)
+  meter.run().peaks.memory
+}
+
+test "memory that's filled after the last snapshot is added to the peak, up to the limit" {
+  expect peak_after(22 * mebibyte) == 62 * mebibyte
+  expect peak_after(22 * mebibyte, 50 * mebibyte) == 50 * mebibyte
+  expect peak_after(3 * mebibyte) == 43 * mebibyte
+  expect peak_after(3 * mebibyte - 1) == 42 * mebibyte
+}
+
+test "a job that raised its own limit is recorded at no less than it's known to have had" {
+  expect peak_after(22 * mebibyte, 30 * mebibyte) == 42 * mebibyte
+  expect peak_after(70 * mebibyte, 30 * mebibyte) == 70 * mebibyte
+}
+
 test "a burst of descriptors between snapshots is bounded by the table and the limit" {
   expect watched(Snapshot { ..process(), table_size: 128 }).run().peaks.files == 128
   expect watched(Snapshot { ..process(), table_size: 512 }).run().peaks.files == 256

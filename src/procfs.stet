@@ -9,10 +9,12 @@ const ms_per_tick = 10  // USER_HZ, which doesn't depend on how the kernel was b
 // One look at a process.
 // - `usage`: its highest address space so far, one more than its highest open descriptor, and its
 //   processor time. Those are what the limits bind. Once it has exited, only the time is left.
+// - `resident_peak`: the most bytes that it has had in RAM so far.
 // - `table_size`: the size of its table of descriptors, which doubles as needed and never shrinks.
 pub data Snapshot {
   is_running: Bool = true,
   usage: Usage = Amounts {},
+  resident_peak: Size = 0,
   open_files: Size = 0,
   table_size: Size = 0,
   limits: Limits = Limits {},
@@ -56,6 +58,7 @@ fn Snapshot.add_thread(edit self, thread: Path) {
 
   @usage.memory = scaled(number(kilobytes), 1024)
   @usage.files = scaled((descriptors.max() else -1) + 1, 1)
+  @resident_peak = scaled(number(field(status, "VmHWM:") else fail unexpected()), 1024)
   @open_files = descriptors.size
   @table_size = number(field(status, "FDSize:") else fail unexpected())
   @is_running = true

@@ -16,7 +16,9 @@ fn disk(files: [(Str, Str)]) -> FakeDisk {
   made
 }
 
-const running = "Name:\tVmPeak: 1\nFDSize:\t64\nVmPeak:\t    3060 kB\nVmSize:\t    2000 kB\n"
+const running =
+  "Name:\tVmPeak: 1\nFDSize:\t64\nVmPeak:\t    3060 kB\nVmSize:\t    2000 kB\nVmHWM:\t900 kB\n"
+
 const exited = "Name:\tsim\nFDSize:\t0\n"
 
 test "a running process"
@@ -30,6 +32,7 @@ test "a running process"
     ]) {
   expect snapshot(7) == Snapshot {
     usage: Amounts { memory: 3060 * 1024, files: 41, cpu: 1510 },
+    resident_peak: 900 * 1024,
     open_files: 3,
     table_size: 64,
     limits: Limits { files: 1024, cpu: 60_000 },

@@ -58,6 +58,35 @@ time.sleep(0.3)
     assert record["peaks"]["memory_bytes"] == int(done.stdout) * 1024, (record, done)
 
 
+def test_memory_that_is_filled_just_before_the_end_is_recorded():
+    # Looks are 20 ms apart by then, so most of these runs end with their last block unseen.
+    solver = python("""
+held = mmap.mmap(-1, 40 << 20)
+time.sleep(2.5)
+os.write(1, b"%d" % (int(open("/proc/self/statm").read().split()[0]) * mmap.PAGESIZE + (20 << 20)))
+mmap.mmap(-1, 20 << 20, mmap.MAP_PRIVATE | mmap.MAP_POPULATE)
+os._exit(0)
+""")
+    forms = [solver, shell('set -e; "$@"; true', solver), shell('("$@" &) | cat', solver)] * 3
+
+    def run_all(*options):
+        jobs = [
+            subprocess.Popen([*WRAPPER[:-1], f"late{at}", *options, *command], stdout=subprocess.PIPE)
+            for at, command in enumerate(forms)
+        ]
+        real_peaks = [int(job.communicate(timeout=60)[0]) for job in jobs]
+        records = {record["kind"]: record for record in history()}
+        for at, real in enumerate(real_peaks):
+            record = records[f"late{at}"]
+            assert record["outcome"] == "succeeded", record
+            # The kernel's count of resident pages is rough, and a look may see the block half filled.
+            assert real - 2 * M < record["peaks"]["memory_bytes"] < real + 22 * M, (real, record)
+
+    run_all()
+    rightsize("plan", "--min-runs", "1", "--classes", "99", "-o", "menu")
+    run_all("--menu", "menu")
+
+
 def test_a_helper_that_a_thread_starts_is_measured():
     helper = python("block = mmap.mmap(-1, 900 << 20); time.sleep(0.3)")
     starter = python("threading.Thread(target=os.spawnv, args=(os.P_WAIT, sys.argv[1], sys.argv[1:])).start()")
@@ -136,6 +165,17 @@ time.sleep(0.3)
     record, done = run(shell('("$@" &) | cat; sleep 0.5; cat /proc/$PPID/task/$PPID/children', orphan))
     assert record["peaks"]["memory_bytes"] > 700 * M, record
     assert len(done.stdout.split()) == 1, done
+
+
+def test_a_bystander_that_ends_adds_nothing_to_the_peak():
+    bystander = python("block = b'x' * (300 << 20)")
+    launch = python(f"""
+pid = os.spawnv(os.P_NOWAIT, sys.executable, {bystander})
+os.waitid(os.P_PID, pid, os.WEXITED | os.WNOWAIT)
+os.execv(sys.argv[1], sys.argv[1:])
+""")
+    subprocess.run([*launch, *WRAPPER, "sleep", "0.3"], check=True)
+    assert history()[-1]["peaks"]["memory_bytes"] < 300 * M, history()[-1]
 
 
 def test_a_helper_that_outlasts_the_job_runs_on_unmeasured():
