@@ -34,6 +34,7 @@ pub type Meter {
   // The limits that were neared. A process may have set its own.
   neared_by_main: Limits = Limits {},
   neared_by_helpers: Limits = Limits {},
+  has_helpers: Bool = false,
   sightings: Int = 0,
   has_gap: Bool = false,
   was_interrupted: Bool = false,
@@ -50,6 +51,7 @@ pub fn Meter.add_main(edit self, process: Snapshot) {
 }
 
 pub fn Meter.add_helper(edit self, process: Snapshot) {
+  @has_helpers = true
   @neared_by_helpers = @neared_by_helpers.or_else(@neared_by(process))
   @add(process)
 }
@@ -103,10 +105,28 @@ fn Meter.neared_by(self, process: Snapshot) -> Limits {
   }
 }
 
+// How much memory was filled after the last snapshot.
+fn Meter.late_growth(self) -> Size {
+  growth = @final_resident - @seen_resident
+  if growth < least_late_growth { 0 } else { growth }
+}
+
+// Returns the limit on memory, if that growth came near it. A process that went past the limit has
+// raised its own.
+fn Meter.neared_late(self) -> Limit? {
+  limit = try @starting_limits?.memory
+  if @late_growth() == 0 or @final_resident > limit { return none }
+  if_near(:memory, @final_resident, limit)
+}
+
 fn Meter.limits_hit(self, ending: Ending) -> Limits {
+  // The kernel doesn't say which process grew, so it may have been any helper.
+  late = Limits { memory: @neared_late() }
+  by_helpers = if @has_helpers { @neared_by_helpers.or_else(late) } else { @neared_by_helpers }
+
   // A program may catch SIGXCPU and exit cleanly, and a script may outlive the program it ran.
-  hit = Limits { cpu: @overrun }.or_else(@neared_by_helpers)
-  if ending == :exited(0) { hit } else { @neared_by_main.or_else(hit) }
+  hit = Limits { cpu: @overrun }.or_else(by_helpers)
+  if ending == :exited(0) { hit } else { @neared_by_main.or_else(hit).or_else(late) }
 }
 
 fn Meter.outcome(self, ending: Ending) -> Outcome {
@@ -135,9 +155,7 @@ fn Meter.outcome(self, ending: Ending) -> Outcome {
 // limit. If it was already reserved, this errs on the high side.
 fn Meter.peak_memory(self, limit: Limit?) -> Size {
   known = max(@seen.memory, @final_resident)
-  growth = @final_resident - @seen_resident
-  if growth < least_late_growth { return known }
-  max(known, min(@seen.memory + growth, limit else max_usage))
+  max(known, min(@seen.memory + @late_growth(), limit else max_usage))
 }
 
 // A table that's larger than any descriptor that was seen called for shows a burst between two

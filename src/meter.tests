@@ -26,17 +26,23 @@ test "each peak is that of the hungriest process, and outlasts it" {
   expect meter.run().peaks.memory == 700
 }
 
-// The peak that's recorded of a solver that was last seen holding 42M, with 2M of that resident.
-fn peak_after(resident: Limit, limit: Limit? = none) -> Int {
-  var meter = Meter.new()
-  meter.add_main(Snapshot {
+// A solver that was last seen holding 42M, with 2M of that resident.
+fn grown_to(resident: Limit, limit: Limit?, is_helper: Bool = false) -> Meter {
+  solver = Snapshot {
     usage: Amounts { memory: 42 * mebibyte },
     resident_peak: 2 * mebibyte,
     limits: Limits { memory: limit },
-  })
+  }
 
+  var meter = Meter.new()
+  for _ in 0..min_sightings { meter.add_main(solver) }
+  if is_helper { meter.add_helper(solver) }
   meter.add_resident_peak(resident)
-  meter.run().peaks.memory
+  meter
+}
+
+fn peak_after(resident: Limit, limit: Limit? = none) -> Int {
+  grown_to(resident, limit).run().peaks.memory
 }
 
 test "memory that's filled after the last snapshot is added to the peak, up to the limit" {
@@ -49,6 +55,16 @@ test "memory that's filled after the last snapshot is added to the peak, up to t
 test "a job that raised its own limit is recorded at no less than it's known to have had" {
   expect peak_after(22 * mebibyte, 30 * mebibyte) == 42 * mebibyte
   expect peak_after(70 * mebibyte, 30 * mebibyte) == 70 * mebibyte
+}
+
+test "a solver that runs out of memory after the last snapshot has hit its limit" {
+  (limit, near) = (100 * mebibyte, 90 * mebibyte)
+  expect grown_to(near, limit).outcome(:exited(1)) == :at_limit([:memory])
+  expect grown_to(near, limit, is_helper: true).outcome(:exited(0)) == :at_limit([:memory])
+
+  expect grown_to(near, limit).outcome(:exited(0)) == :succeeded
+  expect grown_to(near - 1, limit, is_helper: true).outcome(:exited(0)) == :succeeded
+  expect grown_to(limit + 1, limit, is_helper: true).outcome(:exited(0)) == :succeeded
 }
 
 test "a burst of descriptors between snapshots is bounded by the table and the limit" {

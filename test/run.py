@@ -136,6 +136,20 @@ def test_running_out_of_each_resource():
     run(leak, "--files", "100", code=1, outcome={"at_limit": ["files"]})
 
 
+def test_running_out_of_memory_just_before_the_end():
+    # The last fifth of the limit is usually filled between two looks.
+    solver = python("""
+def fill(): return mmap.mmap(-1, 1 << 20, mmap.MAP_PRIVATE | mmap.MAP_POPULATE)
+kept = [fill() for _ in range(110)]
+time.sleep(2)
+try:
+    while True: kept.append(fill())
+finally: os._exit(1)
+""")
+    run(solver, "--memory", "150M", code=1, outcome={"at_limit": ["memory"]})
+    run(shell('"$@"; exit 0', solver), "--memory", "150M", outcome={"at_limit": ["memory"]})
+
+
 def test_a_job_that_cannot_start_is_not_recorded():
     before = history()
     with open("plain", "w") as file:
