@@ -39,10 +39,21 @@ pub type Meter {
   has_gap: Bool = false,
   was_interrupted: Bool = false,
 }
+  // Nothing that's seen later lowers a peak, or turns a doubtful run back into a success.
+  claim every method { (old @seen).fits_in(@seen) }
+  claim every method {
+    if (old self).is_in_doubt() { @is_in_doubt() }
+  }
+
+spec fn Meter.is_in_doubt(self) -> Bool {
+  @was_interrupted or @has_gap or @overrun is not none or @neared_by_helpers != Limits {}
+}
 
 pub fn Meter.new() -> Meter { Meter {} }
 
 pub fn Meter.add_main(edit self, process: Snapshot) {
+  claim process.usage.fits_in(@seen)
+
   if @starting_limits is none { @starting_limits = process.limits }
   if process.is_running { @sightings += 1 }
   @neared_by_main = @neared_by_main.or_else(@neared_by(process))
@@ -50,7 +61,16 @@ pub fn Meter.add_main(edit self, process: Snapshot) {
   @add(process)
 }
 
+spec fn is_near_its_limits(process: Snapshot) -> Bool {
+  (process.limits.memory is some(memory) and process.usage.memory * 10 >= memory * 9)
+    or (process.limits.files is some(files) and process.open_files * 10 >= files * 9)
+    or (process.limits.cpu is some(cpu) and (process.usage.cpu + 250) * 10 >= cpu * 9)
+}
+
 pub fn Meter.add_helper(edit self, process: Snapshot) {
+  claim process.usage.fits_in(@seen)
+  claim if is_near_its_limits(process) { @is_in_doubt() }
+
   @has_helpers = true
   @neared_by_helpers = @neared_by_helpers.or_else(@neared_by(process))
   @add(process)
@@ -130,13 +150,7 @@ fn Meter.limits_hit(self, ending: Ending) -> Limits {
 }
 
 fn Meter.outcome(self, ending: Ending) -> Outcome {
-  claim if result is :succeeded {
-    ending == :exited(0)
-      and not @was_interrupted
-      and not @has_gap
-      and @overrun is none
-      and @neared_by_helpers == Limits {}
-  }
+  claim if result is :succeeded { ending == :exited(0) and not @is_in_doubt() }
 
   if @was_interrupted { return :interrupted }
 
@@ -166,6 +180,15 @@ fn Meter.peak_files(self, limit: Limit?) -> Size {
 }
 
 pub fn Meter.finish(self, kind: Kind, started: Moment, ending: Ending) -> Run {
+  claim @seen.fits_in(result.peaks) and @final_resident <= result.peaks.memory
+  claim if result.outcome is :succeeded { ending == :exited(0) and not @is_in_doubt() }
+
+  // Without the limit that it hit, a run couldn't raise its kind's need or fail a replay.
+  claim if result.outcome is :at_limit(resources) {
+    not resources.is_empty()
+      and every resource in resources { result.limits.get(resource) is not none }
+  }
+
   limits = @limits_hit(ending).or_else(@starting_limits else Limits {})
   peaks = Amounts { ..@seen, memory: @peak_memory(limits.memory), files: @peak_files(limits.files) }
   Run { kind, started, outcome: @outcome(ending), peaks, limits }
