@@ -2,39 +2,10 @@
 # Runs real jobs under the built program, and checks what it records.
 import json
 import os
-import pty
 import resource
-import signal
 import subprocess
-import sys
 
-M = 1 << 20
-WRAPPER = [os.environ["PROGRAM"], "--history", "h", "run", "--kind", "job"]
-
-
-def python(code):
-    return [sys.executable, "-S", "-c", "import mmap, os, signal, sys, threading, time\n" + code]
-
-
-def shell(line, command):
-    """Runs a line of shell, in which "$@" is the command."""
-    return ["sh", "-c", line, "sh", *command]
-
-
-def history():
-    with open("h") as lines:
-        return [json.loads(line) for line in lines]
-
-
-def rightsize(*arguments):
-    return subprocess.check_output([*WRAPPER[:3], *arguments])
-
-
-def run(command, *options, code=0, outcome="succeeded", **more):
-    done = subprocess.run([*WRAPPER, *options, "--", *command], capture_output=True, timeout=60, **more)
-    record = history()[-1]
-    assert (done.returncode, record["outcome"]) == (code, outcome), (done, record)
-    return record, done
+from jobs import M, WRAPPER, history, python, rightsize, run, run_tests, shell
 
 
 def test_peaks_that_have_passed_are_recorded():
@@ -92,19 +63,6 @@ def test_a_helper_that_a_thread_starts_is_measured():
     starter = python("threading.Thread(target=os.spawnv, args=(os.P_WAIT, sys.argv[1], sys.argv[1:])).start()")
     record, _ = run(starter + helper)
     assert record["peaks"]["memory_bytes"] > 900 * M, record
-
-
-def test_the_job_keeps_its_arguments_streams_and_exit_code():
-    read, write = os.pipe()
-    job = python(f"""
-os.write(1, sys.stdin.buffer.read() + os.fsencode("|".join(sys.argv[1:])))
-os.write(2, b"warning")
-os.write({write}, b"extra")
-sys.exit(3)
-""")
-    words = ["--help", "", "a b", b"\xff"]
-    _, done = run(job + words, code=3, outcome={"failed": 3}, input=b"in:", pass_fds=[write])
-    assert (done.stdout, done.stderr, os.read(read, 9)) == (b"in:--help||a b|\xff", b"warning", b"extra")
 
 
 def test_limits_are_applied_and_recorded():
@@ -205,36 +163,6 @@ def test_an_earlier_child_of_the_wrapper_is_no_part_of_the_job():
     assert record["outcome"] == "succeeded" and record["peaks"]["memory_bytes"] < 700 * M, record
 
 
-def test_signals_reach_the_job_and_a_clean_exit_is_then_no_success():
-    for number in [signal.SIGTERM, signal.SIGINT, signal.SIGHUP, signal.SIGUSR1]:
-        job = python(f"signal.signal({int(number)}, lambda *_: os._exit(0)); os.write(1, b'!'); time.sleep(30)")
-        heed = lambda: signal.signal(number, signal.SIG_DFL)  # This script may have been started with it ignored.
-        wrapper = subprocess.Popen([*WRAPPER, *job], stdout=subprocess.PIPE, preexec_fn=heed)
-        wrapper.stdout.read(1)
-        wrapper.send_signal(number)
-        assert (wrapper.wait(20), history()[-1]["outcome"]) == (0, "interrupted"), number
-
-
-def test_ctrl_c_reaches_the_job_once_and_ends_the_wrapper_too():
-    job = python("""
-signal.pthread_sigmask(signal.SIG_BLOCK, [signal.SIGINT])
-os.write(1, b"!")
-signal.sigwait([signal.SIGINT])
-if signal.sigtimedwait([signal.SIGINT], 0.5): os._exit(1)
-signal.signal(signal.SIGINT, signal.SIG_DFL)
-signal.pthread_sigmask(signal.SIG_UNBLOCK, [signal.SIGINT])
-signal.raise_signal(signal.SIGINT)
-""")
-    pid, terminal = pty.fork()
-    if pid == 0:
-        signal.signal(signal.SIGINT, signal.SIG_DFL)
-        os.execv(WRAPPER[0], [*WRAPPER, *job])
-    os.read(terminal, 1)
-    os.write(terminal, b"\x03")
-    assert os.waitstatus_to_exitcode(os.waitpid(pid, 0)[1]) == -signal.SIGINT
-    assert history()[-1]["outcome"] == "interrupted"
-
-
 def test_a_job_gets_its_class_once_it_has_enough_history():
     os.remove("h")
     job = python("block = mmap.mmap(-1, 100 << 20); time.sleep(0.3)")
@@ -279,6 +207,4 @@ def test_a_script_succeeds_in_its_class_and_keeps_it():
         assert plan() == classes
 
 
-for name, test in list(globals().items()):
-    if name.startswith("test_"):
-        test()
+run_tests(globals())
