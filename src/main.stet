@@ -113,6 +113,12 @@ fn load_menu(path: Path) -> Menu {
 }
 
 fn run_job(path: Path, program: cli.Setting, arguments: [Text], options: RunOptions) -> u8 {
+  // Once a job has run, its run is handed to the history, and its exit code is this program's.
+  claim after job.run(_, _, _, _, _) returned finished { history.record(_, finished.run) called }
+  claim every job.run(_, _, _, _, _) returned finished {
+    succeeds and result == finished.ending.exit_code()
+  }
+
   menu = if options.menu is some(file) { load_menu(file.path()) } else { none }
   class = menu?.limits_for(options.kind)
   existing = Limits { memory: options.memory?.bytes, files: options.files, cpu: options.cpu?.ms() }

@@ -2,10 +2,12 @@
 # Checks that wrapping a real job doesn't change it.
 import os
 import pty
+import resource
+import select
 import signal
 import subprocess
 
-from jobs import WRAPPER, history, python, run, run_tests
+from jobs import WRAPPER, history, python, run, run_tests, shell
 
 
 def test_the_job_keeps_its_arguments_streams_and_exit_code():
@@ -21,8 +23,68 @@ sys.exit(3)
     assert (done.stdout, done.stderr, os.read(read, 9)) == (b"in:--help||a b|\xff", b"warning", b"extra")
 
 
+def test_the_job_inherits_what_a_bare_one_does():
+    def prepare():
+        os.umask(0o027)
+        os.nice(3)
+        os.sched_setaffinity(0, [max(os.sched_getaffinity(0))])
+        for name, soft in [("NOFILE", 300), ("CORE", 0), ("STACK", 4 << 20), ("FSIZE", 1 << 30), ("CPU", 1000)]:
+            limit = getattr(resource, f"RLIMIT_{name}")
+            resource.setrlimit(limit, (soft, resource.getrlimit(limit)[1]))
+
+    job = python("""
+for name in ["cmdline", "environ", "limits"]: print(open(f"/proc/self/{name}", "rb").read())
+print([line for line in open("/proc/self/status") if line.startswith(("Umask", "Uid", "Gid", "NoNew", "Cpus"))])
+print(os.getcwd(), os.nice(0), os.getpgrp(), os.getsid(0))
+print(os.listdir("/proc/self/fd"), [os.get_blocking(stream) for stream in range(3)])
+""")
+    variables = {b"Z": b"1", b"EMPTY": b"", b"not.a.name": b"\xff", b"BASH_FUNC_module%%": b"() { :\n}", b"PWD": b"/"}
+    options = dict(preexec_fn=prepare, env=variables, input=b"", pass_fds=os.pipe())
+    assert subprocess.check_output([*WRAPPER, *job], **options) == subprocess.check_output(job, **options)
+
+
+def test_the_job_keeps_its_exit_code_if_its_run_cannot_be_recorded():
+    def run_unrecorded(line, **options):
+        os.makedirs("folder", exist_ok=True)
+        wrapper = [WRAPPER[0], "--history", "folder/h", *WRAPPER[3:]]
+        return subprocess.run([*wrapper, *shell(line, [])], timeout=60, **options)
+
+    for ending, code in [("exit 0", 0), ("exit 3", 3), ("kill -KILL $$", 137)]:
+        done = run_unrecorded(f"rm -r folder; {ending}", stderr=subprocess.PIPE)
+        warning = b'rightsize: this run wasn\'t recorded: "folder/h": no such file or folder\n'
+        assert (done.returncode, done.stderr) == (code, warning), done
+
+    # A write that's refused raises SIGXFSZ too.
+    no_room = lambda: resource.setrlimit(resource.RLIMIT_FSIZE, (10, 10))
+    done = run_unrecorded("exit 3", stderr=subprocess.PIPE, preexec_fn=no_room)
+    assert (done.returncode, done.stderr) == (3, b'rightsize: this run wasn\'t recorded: "folder/h": it\'s too large\n'), done
+
+    with open("/dev/full", "w") as full:
+        assert run_unrecorded("rm -r folder", stderr=full).returncode == 0
+
+
+def test_a_warning_that_nobody_reads_costs_neither_the_record_nor_the_exit_code():
+    read, write = os.pipe()
+    os.close(read)
+    job = python("signal.signal(signal.SIGXCPU, lambda *_: os._exit(3))\nwhile True: pass")
+    assert subprocess.run([*WRAPPER, "--cpu", "1s", *job], stderr=write, timeout=60).returncode == 3
+    assert history()[-1]["outcome"] == {"at_limit": ["cpu"]}
+
+
+def test_killing_the_wrapper_kills_the_job_and_records_nothing():
+    before = history()
+    wrapper = subprocess.Popen([*WRAPPER, *python("os.write(1, b'!'); time.sleep(30)")], stdout=subprocess.PIPE)
+    wrapper.stdout.read(1)
+    wrapper.kill()
+    assert wrapper.wait(20) == -signal.SIGKILL
+
+    # The job's output ends when it does.
+    assert select.select([wrapper.stdout], [], [], 10)[0] and wrapper.stdout.read() == b""
+    assert history() == before
+
+
 def test_signals_reach_the_job_and_a_clean_exit_is_then_no_success():
-    for number in [signal.SIGTERM, signal.SIGINT, signal.SIGHUP, signal.SIGUSR1]:
+    for number in [signal.SIGTERM, signal.SIGINT, signal.SIGHUP, signal.SIGQUIT, signal.SIGUSR1, signal.SIGUSR2]:
         job = python(f"signal.signal({int(number)}, lambda *_: os._exit(0)); os.write(1, b'!'); time.sleep(30)")
         heed = lambda: signal.signal(number, signal.SIG_DFL)  # This script may have been started with it ignored.
         wrapper = subprocess.Popen([*WRAPPER, *job], stdout=subprocess.PIPE, preexec_fn=heed)
