@@ -112,7 +112,23 @@ fn load_menu(path: Path) -> Menu {
   }
 }
 
+fn RunOptions.existing_limits(self) -> Limits {
+  Limits { memory: @memory?.bytes, files: @files, cpu: @cpu?.ms() }
+}
+
 fn run_job(path: Path, program: cli.Setting, arguments: [Text], options: RunOptions) -> u8 {
+  // A job starts under its kind's class on the menu that was named, or else its existing limits.
+  claim before job.run(kind, _, _, applied, _) {
+    kind == options.kind
+      and if options.menu is none {
+        applied == options.existing_limits()
+      } else {
+        any load_menu(_) returned loaded {
+          applied == menus.limits_to_apply(loaded.limits_for(kind), options.existing_limits())
+        }
+      }
+  }
+
   // Once a job has run, its run is handed to the history, and its exit code is this program's.
   claim after job.run(_, _, _, _, _) returned finished { history.record(_, finished.run) called }
   claim every job.run(_, _, _, _, _) returned finished {
@@ -121,8 +137,7 @@ fn run_job(path: Path, program: cli.Setting, arguments: [Text], options: RunOpti
 
   menu = if options.menu is some(file) { load_menu(file.path()) } else { none }
   class = menu?.limits_for(options.kind)
-  existing = Limits { memory: options.memory?.bytes, files: options.files, cpu: options.cpu?.ms() }
-  limits = menus.limits_to_apply(class, existing)
+  limits = menus.limits_to_apply(class, options.existing_limits())
   history.prepare(path)
 
   // Signals are held until the run is recorded.
