@@ -1,6 +1,7 @@
 # Notes
 
 ## Open questions
+- **Is it acceptable that rule 6 isn't met in full?** A job starts with no signals blocked, with SIGCHLD not ignored, with no ambient capabilities, and with /dev/null for a standard stream that was closed, whatever the wrapper was started with. Stet's runtime changes these before `main` or as it starts a child. Getting the blocked signals back would take a launcher in C, or passing every run and its environment through a shell, so it's been left. To start a job with a signal blocked, put `env --block-signal=USR2` in front of it, inside the wrapper.
 - **What is a job's "existing limit"?** Taken to be whatever its `run` line asks for, or else what it inherits. Limits are Linux's resource limits, which bind each process and not a whole job, so a peak is that of the job's hungriest process.
 - **What does a run killed at a limit count as, if not as evidence?** Ignoring it would leave a job that has outgrown its limit stuck there, since only its small runs succeed. So it counts as a run that needed more than that limit, and can only raise a job's need. It's subject to the requested share like any other run, so one runaway in twenty doesn't size a job at 95%.
 - **How is a run known to have died at a limit?** Linux only says so for processor time. The rest is inferred from how near the run came. One large allocation that's refused far below the limit looks like any other failure: it's never evidence, but it doesn't raise the need either. If a script ignores such a failure and exits with 0, it's taken at its word, since /proc shows nothing else.
@@ -20,6 +21,7 @@
 - A run that exits with 0 has still hit a limit if a helper process came that near, since a helper's ending can't be seen, or if the main process went past its processor time.
 - A job gets SIGXCPU at its limit on processor time, and SIGKILL after 5 more seconds of it. The other two limits are hard. A limit above an inherited hard limit is lowered to that, with a warning.
 - SIGTERM, SIGINT, SIGHUP, SIGQUIT, SIGUSR1 and SIGUSR2 are passed to the job's main process, and the run is then recorded as interrupted, however it exits. SIGINT and SIGQUIT aren't passed on in a terminal's foreground, where the job gets them anyway.
+- A job ignores the signals that the wrapper was started ignoring. For SIGPIPE and SIGXFSZ, it's started through /usr/bin/env, whose own few megabytes may count toward its peak, and which gives a script with no #! line to sh. If that isn't GNU's, from 8.31 on, the job doesn't ignore those two, and the wrapper says so.
 - A job that's killed by a signal gives 128 plus its number, but SIGINT ends the wrapper by SIGINT too. If the wrapper is killed with SIGKILL, so is the job's main process, and nothing is recorded.
 - A run that exits with 0 is "not measured", and isn't evidence, if it was seen fewer than five times (about 5 ms), if one of its processes couldn't be read, or if a helper was still running a second after it ended. That helper is left to run.
 - If the kernel shows that a mebibyte or more was filled after the last look, that's added to the peak of address space, up to the limit. It errs high if that space was already reserved. If what's resident then comes within 10% of the limit, that counts as a helper's doing, if the job had any.

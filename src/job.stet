@@ -2,16 +2,13 @@
 import error
 import exec
 import sockets
-import system
 import tasks
 import unix
-import ./amounts { Limit, Limits, Resource, ms_per_second }
+import ./amounts { Limits }
+import ./launch
 import ./meter { Ending, Meter }
 import ./procfs
 import ./runs { Kind, Run }
-
-// How long a job has to save its work between SIGXCPU and SIGKILL, in seconds of processor time.
-const cpu_grace = 5
 
 const longest_pause = 20ms
 const leftover_grace = 1s
@@ -19,48 +16,7 @@ const leftover_grace = 1s
 // Schedulers send :usr1 or :usr2 to warn a job that its time is nearly up.
 pub const passed_signals: List<unix.SignalKind> = [:term, :int, :hup, :quit, :usr1, :usr2]
 
-pub type NotStarted = not_runnable | failed(system.FsError)
 pub data Finished { run: Run, ending: Ending }
-
-table kernel_name(resource: Resource) -> unix.Resource {
-  :memory => :memory
-  :files  => :files
-  :cpu    => :cpu
-}
-
-// A job is held to a hard limit that it inherits, even if it asks for more.
-fn kernel_limit(resource: Resource, limit: Limit) -> exec.ResourceLimit {
-  name = kernel_name(resource)
-  :ok(_, ceiling) = Process.resource_limit(name) else panic("Linux has all three limits")
-  (soft, grace) = if resource is :cpu {
-    (limit.ceil_div(ms_per_second), cpu_grace)
-  } else {
-    (limit, 0)
-  }
-
-  if soft > ceiling {
-    Log.line("rightsize: the job is held to the hard limit on {name} that it inherits")
-  }
-
-  exec.ResourceLimit { resource: name, soft: min(soft, ceiling), hard: min(soft + grace, ceiling) }
-}
-
-fn start(program: Setting, arguments: [Text], limits: Limits) -> exec.Child {
-  options = exec.Start {
-    input: :inherit,
-    output: :inherit,
-    error: :inherit,
-    group: :inherit,
-    passes_inherited_fds: true,
-    limits: Resource.all.filter_map(resource => kernel_limit(resource, try limits.get(resource))),
-  }
-
-  match exec.start(exec.any_program(program, arguments), options) {
-    :started(child) => child
-    :not_runnable => fail NotStarted.not_runnable
-    :failed(reason) => fail NotStarted.failed(reason)
-  }
-}
 
 type Watcher {
   meter: Meter,
@@ -167,7 +123,7 @@ pub fn run(
   me = procfs.snapshot(Process.pid()) else fail error.other("can't watch a job without /proc")
 
   started = Clock.now().round_down(1s)
-  child = start(program, arguments, limits)
+  child = launch.start(program, arguments, limits)
   bystanders = Set.of(me.children)
   var watcher = Watcher { meter: Meter.new(), main: Exec.pid(child), bystanders }
   watcher.watch(child, signals)

@@ -10,6 +10,7 @@ import unix
 import ./amounts { Limit, Limits, max_usage }
 import ./history
 import ./job
+import ./launch
 import ./menus { Menu }
 import ./needs { Margin, MinRuns, Policy, Share }
 import ./reports
@@ -152,7 +153,7 @@ fn run_job(path: Path, program: cli.Setting, arguments: [Text], options: RunOpti
 
     record(path, finished.run)
     finished.ending
-  }) catch job.NotStarted(e) {
+  }) catch launch.NotStarted(e) {
     reason = match e {
       :not_runnable => "it isn't a program"
       :failed(cause) => "{cause}"

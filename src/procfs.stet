@@ -1,4 +1,5 @@
 // Reads what Linux says about a process in /proc.
+import codec
 import error
 import io
 import unix
@@ -108,6 +109,16 @@ pub fn is_in_foreground() -> Bool {
   stat = io.read("/proc/{Process.pid()}/stat")
   (group, foreground_group) = (stat_field(stat, 5), stat_field(stat, 8))
   group == foreground_group
+}
+
+pub fn ignored_signals(pid: Int) -> List<unix.SignalKind> { signal_set(pid, "SigIgn:") }
+
+// A status file shows a set in hex, with signal 1 as its lowest bit.
+fn signal_set(pid: Int, label: Str) -> List<unix.SignalKind> {
+  status = io.read("/proc/{pid}/status")
+  digits = field(status, label) else fail unexpected()
+  bits = codec.from_hex(digits)?.be64(0) else fail unexpected()
+  unix.SignalKind.all.filter(signal => ((bits >> (signal.number - 1)) & 1) == 1)
 }
 
 fn parse_limits(contents: [u8]) -> Limits {

@@ -67,3 +67,9 @@ test "a running process whose descriptors can't be listed isn't taken for one th
 test "a limit that no run could reach is none" {
   expect soft_limit("Max cpu time 18446744073709551614 unlimited", "Max cpu time", 1000) is none
 }
+
+test "a set of signals is read from its lowest bit to its highest"
+    with Fs, Disk, FileInfo, FileControl = FakeDisk.new() {
+  Fs.files["/proc/7/status"] = copy "SigBlk:\t0000000000000800\nSigIgn:\t8000000001001001\n".bytes
+  expect ignored_signals(7) == [:hup, :pipe, :xfsz, :rt30]
+}

@@ -4,10 +4,13 @@ import os
 import pty
 import resource
 import select
+import shutil
 import signal
 import subprocess
 
 from jobs import WRAPPER, history, python, run, run_tests, shell
+
+CATCHABLE = signal.valid_signals() - {signal.SIGKILL, signal.SIGSTOP}
 
 
 def test_the_job_keeps_its_arguments_streams_and_exit_code():
@@ -24,7 +27,8 @@ sys.exit(3)
 
 
 def test_the_job_inherits_what_a_bare_one_does():
-    def prepare():
+    def prepare(on_broken_pipe):
+        signal.signal(signal.SIGPIPE, on_broken_pipe)
         os.umask(0o027)
         os.nice(3)
         os.sched_setaffinity(0, [max(os.sched_getaffinity(0))])
@@ -39,8 +43,48 @@ print(os.getcwd(), os.nice(0), os.getpgrp(), os.getsid(0))
 print(os.listdir("/proc/self/fd"), [os.get_blocking(stream) for stream in range(3)])
 """)
     variables = {b"Z": b"1", b"EMPTY": b"", b"not.a.name": b"\xff", b"BASH_FUNC_module%%": b"() { :\n}", b"PWD": b"/"}
-    options = dict(preexec_fn=prepare, env=variables, input=b"", pass_fds=os.pipe())
-    assert subprocess.check_output([*WRAPPER, *job], **options) == subprocess.check_output(job, **options)
+    for action in [signal.SIG_DFL, signal.SIG_IGN]:
+        options = dict(preexec_fn=lambda: prepare(action), env=variables, input=b"", pass_fds=os.pipe())
+        assert subprocess.check_output([*WRAPPER, *job], **options) == subprocess.check_output(job, **options)
+
+
+def ignoring(numbers):
+    def prepare():
+        for number in CATCHABLE:
+            signal.signal(number, signal.SIG_IGN if number in numbers else signal.SIG_DFL)
+
+    return prepare
+
+
+def test_the_job_ignores_the_signals_that_a_bare_one_does():
+    os.symlink(shutil.which("grep"), b"run=\xff")
+    for program in ["grep", b"./run=\xff"]:
+        job = [program, "^Sig[IB]", "/proc/self/status"]
+        for numbers in [[], [signal.SIGPIPE], [signal.SIGXFSZ], [signal.SIGHUP], CATCHABLE - {signal.SIGCHLD}]:
+            bare = subprocess.check_output(job, preexec_fn=ignoring(numbers))
+            assert subprocess.check_output([*WRAPPER, *job], preexec_fn=ignoring(numbers)) == bare, numbers
+
+
+def test_a_job_that_ignores_sigpipe_is_limited_and_recorded_as_usual():
+    prepare = ignoring([signal.SIGPIPE])
+    record, _ = run(shell("kill -PIPE $$; sleep 0.3", []), "--files", "200", preexec_fn=prepare)
+    assert record["limits"]["files"] == 200, record
+
+    before = history()
+    for program, code in [("no-such-program", 127), ("./h", 126)]:
+        assert subprocess.run([*WRAPPER, program], preexec_fn=prepare, capture_output=True).returncode == code
+    assert history() == before
+
+
+def test_the_two_things_that_a_job_is_known_not_to_inherit_about_signals():
+    # This falls short of rule 6, as NOTES.md explains. If it fails because they now get through, take that out.
+    def prepare():
+        ignoring([signal.SIGCHLD])()
+        signal.pthread_sigmask(signal.SIG_BLOCK, [signal.SIGUSR2])
+
+    output = subprocess.check_output([*WRAPPER, "grep", "^Sig[IB]", "/proc/self/status"], preexec_fn=prepare)
+    blocked, ignored = (int(word, 16) for word in output.split()[1::2])
+    assert (blocked, ignored >> signal.SIGCHLD - 1 & 1) == (0, 0), output
 
 
 def test_the_job_keeps_its_exit_code_if_its_run_cannot_be_recorded():

@@ -1,0 +1,88 @@
+// Starts a job under its limits, with as much as possible of what the wrapper inherited.
+import exec
+import system
+import unix
+import ./amounts { Limit, Limits, Resource, ms_per_second }
+import ./procfs
+
+// How long a job has to save its work between SIGXCPU and SIGKILL, in seconds of processor time.
+const cpu_grace = 5
+
+// Stet gives these their default action in every child. systemd ignores SIGPIPE in its services.
+const reset_signals: List<unix.SignalKind> = [:pipe, :xfsz]
+
+pub type NotStarted = not_runnable | failed(system.FsError)
+
+table kernel_name(resource: Resource) -> unix.Resource {
+  :memory => :memory
+  :files  => :files
+  :cpu    => :cpu
+}
+
+// A job is held to a hard limit that it inherits, even if it asks for more.
+fn kernel_limit(resource: Resource, limit: Limit) -> exec.ResourceLimit {
+  name = kernel_name(resource)
+  :ok(_, ceiling) = Process.resource_limit(name) else panic("Linux has all three limits")
+  (soft, grace) = if resource is :cpu {
+    (limit.ceil_div(ms_per_second), cpu_grace)
+  } else {
+    (limit, 0)
+  }
+
+  if soft > ceiling {
+    Log.line("rightsize: the job is held to the hard limit on {name} that it inherits")
+  }
+
+  exec.ResourceLimit { resource: name, soft: min(soft, ceiling), hard: min(soft + grace, ceiling) }
+}
+
+// GNU's env has had its options for signals since version 8.31.
+fn env_accepts(option: Text) -> Bool {
+  answer = exec.run(exec.any_program("/usr/bin/env", [option, "--version"]), timeout: 30s) catch _ {
+    return false
+  }
+
+  answer.output_if_ok() is not none
+}
+
+// Stet can't have a child ignore a signal, so a job that should is started by env, which does that
+// and then becomes the job.
+fn command_for(program: Setting, arguments: [Text]) -> Command {
+  direct = exec.any_program(program, arguments)
+  ignored = procfs.ignored_signals(Process.pid()).filter(signal => reset_signals.has(signal))
+  if ignored.is_empty() { return direct }
+
+  names = ignored.map(signal => signal.name.upper_ascii()).join(",")
+  option = "--ignore-signal={names}"
+  if not env_accepts(option) {
+    Log.line("rightsize: the job won't ignore {names}, since that takes GNU env 8.31 or later")
+    return direct
+  }
+
+  // Once env has started, a missing program would look like a run that failed.
+  exec.check_exists(direct) catch reason { fail NotStarted.failed(reason) }
+
+  // env would take such a name for a variable. This nice changes nothing, and runs any name.
+  var words: List<Text> = [option, "--"]
+  if program.has('=') { words.append(["/usr/bin/nice", "-n", "0", "--"]) }
+  words.push(copy Str(program))
+  words.extend(arguments)
+  exec.any_program("/usr/bin/env", words)
+}
+
+pub fn start(program: Setting, arguments: [Text], limits: Limits) -> exec.Child {
+  options = exec.Start {
+    input: :inherit,
+    output: :inherit,
+    error: :inherit,
+    group: :inherit,
+    passes_inherited_fds: true,
+    limits: Resource.all.filter_map(resource => kernel_limit(resource, try limits.get(resource))),
+  }
+
+  match exec.start(command_for(program, arguments), options) {
+    :started(child) => child
+    :not_runnable => fail NotStarted.not_runnable
+    :failed(reason) => fail NotStarted.failed(reason)
+  }
+}
