@@ -5,4 +5,4 @@ limits src/main.stet
   may read /proc, args
   may edit $--history, $--out, $RIGHTSIZE_HISTORY, $XDG_STATE_HOME/rightsize, $HOME/.local/state/rightsize
   may run anything
-  only src/job, src/launch may use programs, exec.any_program
+  only src/job, src/launch, src/witness may use programs, exec.any_program

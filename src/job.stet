@@ -9,9 +9,13 @@ import ./launch
 import ./meter { Ending, Meter }
 import ./procfs
 import ./runs { Kind, Run }
+import ./witness { Witness }
 
 const longest_pause = 20ms
 const leftover_grace = 1s
+
+// A service manager signals a job's processes one at a time, starting with the wrapper.
+const sender_grace = 20ms
 
 // Schedulers send :usr1 or :usr2 to warn a job that its time is nearly up.
 pub const passed_signals: List<unix.SignalKind> = [:term, :int, :hup, :quit, :usr1, :usr2]
@@ -23,6 +27,7 @@ type Watcher {
   main: Int,
   // The children that this process had before the job, such as a shell's `>(tee log)`.
   bystanders: Set<Int>,
+  witness: Witness,
 }
 
 // Shows the meter each of the job's processes. Returns true if any is still running.
@@ -30,7 +35,7 @@ fn Watcher.sample(edit self) -> Bool {
   var waiting: List<Int> = [Process.pid()]
   var visited = copy @bystanders, is_running = false
   while waiting.pop() is some(pid) {
-    if not visited.add(pid) { continue }
+    if not visited.add(pid) or @witness.has_pid(pid) { continue }
     found = procfs.snapshot(pid) catch _ {
       @meter.note_gap()
       continue
@@ -63,13 +68,23 @@ fn Watcher.reap_orphans(edit self) {
   }
 }
 
-fn Watcher.pass_on(edit self, signal: unix.SignalKind, child: exec.Child) {
+// The job gets each signal once, since a second one could cut its cleanup short.
+fn Watcher.pass_on_signals(edit self, signals: sockets.SignalQueue, child: exec.Child) {
+  first = signals.next(wait: 0s) else return @witness.forget_strays()
   @meter.note_interruption()
 
-  // A terminal sends these to the job too, and a second one could cut its cleanup short.
-  if signal is :int | :quit and (procfs.is_in_foreground() catch _ { false }) { return }
-  if Exec.signal(child, signal, false) is :failed(reason) {
-    Log.line("rightsize: couldn't pass a signal on to the job: {reason}")
+  _ = tasks.sleep(sender_grace)
+  var received: List<unix.SignalKind> = [first]
+  while signals.next(wait: 0s) is some(signal) { received.push(signal) }
+
+  // A job such as `timeout` leaves the group, and then misses what's sent to it.
+  is_in_group = (procfs.group(@main) catch _ { 0 }) == Process.identity().process_group
+  sent_to_group = @witness.confirm(received)
+  for signal in received {
+    if is_in_group and sent_to_group.has(signal) { continue }
+    if Exec.signal(child, signal, false) is :failed(reason) {
+      Log.line("rightsize: couldn't pass a signal on to the job: {reason}")
+    }
   }
 }
 
@@ -96,7 +111,7 @@ fn Watcher.watch(edit self, child: exec.Child, signals: sockets.SignalQueue) {
 
     wait = pause(Clock.monotonic() - began, processor_time() - before)
     _ = tasks.limit_waits(wait, () => Exec.wait_without_reaping(child))
-    while signals.next(wait: 0s) is some(signal) { @pass_on(signal, child) }
+    @pass_on_signals(signals, child)
     if has_ended { return }
   }
 }
@@ -124,9 +139,15 @@ pub fn run(
 
   started = Clock.now().round_down(1s)
   child = launch.start(program, arguments, limits)
-  bystanders = Set.of(me.children)
-  var watcher = Watcher { meter: Meter.new(), main: Exec.pid(child), bystanders }
+  var watcher = Watcher {
+    meter: Meter.new(),
+    main: Exec.pid(child),
+    bystanders: Set.of(me.children),
+    witness: Witness.new(),
+  }
+
   watcher.watch(child, signals)
+  watcher.witness.dismiss()
   watcher.watch_leftovers()
   watcher.reap_orphans()
 

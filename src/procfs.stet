@@ -104,13 +104,9 @@ fn parse_cpu(stat: [u8]) -> Int {
   scaled(number(user) + number(kernel) + 1, ms_per_tick)
 }
 
-// Whether this process is in the group that its terminal sends Ctrl-C to.
-pub fn is_in_foreground() -> Bool {
-  stat = io.read("/proc/{Process.pid()}/stat")
-  (group, foreground_group) = (stat_field(stat, 5), stat_field(stat, 8))
-  group == foreground_group
-}
+pub fn group(pid: Int) -> Int { number(stat_field(io.read("/proc/{pid}/stat"), 5)) }
 
+pub fn pending_signals(pid: Int) -> List<unix.SignalKind> { signal_set(pid, "ShdPnd:") }
 pub fn ignored_signals(pid: Int) -> List<unix.SignalKind> { signal_set(pid, "SigIgn:") }
 
 // A status file shows a set in hex, with signal 1 as its lowest bit.

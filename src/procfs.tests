@@ -40,6 +40,7 @@ test "a running process"
   }
 
   expect snapshot(99) is none
+  expect group(7) == 7
 }
 
 test "a process whose first thread has exited"

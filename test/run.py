@@ -136,7 +136,7 @@ time.sleep(0.3)
 """)
     record, done = run(shell('("$@" &) | cat; sleep 0.5; cat /proc/$PPID/task/$PPID/children', orphan))
     assert record["peaks"]["memory_bytes"] > 700 * M, record
-    assert len(done.stdout.split()) == 1, done
+    assert len(done.stdout.split()) == 2, done  # The job, and the wrapper's witness of signals.
 
 
 def test_a_bystander_that_ends_adds_nothing_to_the_peak():

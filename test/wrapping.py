@@ -1,5 +1,6 @@
 #!/usr/bin/env python3
 # Checks that wrapping a real job doesn't change it.
+import contextlib
 import os
 import pty
 import resource
@@ -7,10 +8,12 @@ import select
 import shutil
 import signal
 import subprocess
+import time
 
 from jobs import WRAPPER, history, python, run, run_tests, shell
 
 CATCHABLE = signal.valid_signals() - {signal.SIGKILL, signal.SIGSTOP}
+PASSED = [signal.SIGTERM, signal.SIGINT, signal.SIGHUP, signal.SIGQUIT, signal.SIGUSR1, signal.SIGUSR2]
 
 
 def test_the_job_keeps_its_arguments_streams_and_exit_code():
@@ -119,22 +122,95 @@ def test_killing_the_wrapper_kills_the_job_and_records_nothing():
     before = history()
     wrapper = subprocess.Popen([*WRAPPER, *python("os.write(1, b'!'); time.sleep(30)")], stdout=subprocess.PIPE)
     wrapper.stdout.read(1)
+    witness = os.pidfd_open(witness_of(wrapper.pid))
     wrapper.kill()
     assert wrapper.wait(20) == -signal.SIGKILL
 
     # The job's output ends when it does.
     assert select.select([wrapper.stdout], [], [], 10)[0] and wrapper.stdout.read() == b""
+    assert select.select([witness], [], [], 10)[0]
     assert history() == before
 
 
 def test_signals_reach_the_job_and_a_clean_exit_is_then_no_success():
-    for number in [signal.SIGTERM, signal.SIGINT, signal.SIGHUP, signal.SIGQUIT, signal.SIGUSR1, signal.SIGUSR2]:
+    for number in PASSED:
         job = python(f"signal.signal({int(number)}, lambda *_: os._exit(0)); os.write(1, b'!'); time.sleep(30)")
         heed = lambda: signal.signal(number, signal.SIG_DFL)  # This script may have been started with it ignored.
         wrapper = subprocess.Popen([*WRAPPER, *job], stdout=subprocess.PIPE, preexec_fn=heed)
         wrapper.stdout.read(1)
         wrapper.send_signal(number)
         assert (wrapper.wait(20), history()[-1]["outcome"]) == (0, "interrupted"), number
+
+
+def witness_of(wrapper):
+    """Waits for the idle process by which the wrapper knows a signal to its group, and returns its ID."""
+    for _ in range(2000):
+        with open(f"/proc/{wrapper}/task/{wrapper}/children") as children, contextlib.suppress(OSError):
+            for pid in children.read().split():
+                with open(f"/proc/{pid}/status") as status:
+                    text = status.read()
+                if text.startswith("Name:\tsleep\n") and f"ShdPnd:\t{0:016}" in text:
+                    return int(pid)
+        time.sleep(0.01)
+    raise TimeoutError
+
+
+class Listener:
+    """A wrapped job that reports each signal that it gets. The wrapper leads a new process group."""
+
+    def __init__(self, setup="", ignored=()):
+        job = python(f"""
+{setup}
+signal.pthread_sigmask(signal.SIG_BLOCK, signal.valid_signals())
+os.write(1, b"!")
+while sys.stdin.buffer.raw.read(1):
+    got = [signal.sigwaitinfo(signal.valid_signals())]
+    while more := signal.sigtimedwait(signal.valid_signals(), 0.3): got.append(more)
+    print(*sorted(each.si_signo for each in got), flush=True)
+""")
+        pipes = dict(stdin=subprocess.PIPE, stdout=subprocess.PIPE, bufsize=0)
+        self.wrapper = subprocess.Popen([*WRAPPER, *job], start_new_session=True, preexec_fn=ignoring(ignored), **pipes)
+        self.wrapper.stdout.read(1)
+
+    def gets(self, send, *numbers):
+        witness_of(self.wrapper.pid)
+        self.wrapper.stdin.write(b"?")
+        for number in numbers:
+            send(self.wrapper.pid, number)
+        assert select.select([self.wrapper.stdout], [], [], 20)[0], numbers
+        got = list(map(int, self.wrapper.stdout.readline().split()))
+        assert got == sorted(numbers), (send, numbers, got)
+
+    def end(self):
+        witness = witness_of(self.wrapper.pid)
+        self.wrapper.stdin.close()
+        assert (self.wrapper.wait(20), history()[-1]["outcome"]) == (0, "interrupted")
+        assert not os.path.exists(f"/proc/{witness}")
+
+
+def test_a_signal_reaches_the_job_once_whether_it_is_sent_to_the_wrapper_or_its_group():
+    job = Listener(ignored=[signal.SIGINT, signal.SIGQUIT])  # As after a script's &.
+    for send in [os.killpg, os.kill, os.killpg, os.killpg]:
+        job.gets(send, signal.SIGTERM)
+    for send in [os.killpg, os.kill]:
+        job.gets(send, *PASSED)
+    job.end()
+
+
+def test_a_job_that_has_left_the_group_still_gets_its_signals():
+    job = Listener(setup="os.setpgid(0, 0)")
+    job.gets(os.killpg, *PASSED)
+    job.end()
+
+
+def test_a_signal_to_the_witness_alone_hides_no_later_one():
+    job = Listener()
+    for stray in [signal.SIGTERM, signal.SIGKILL]:
+        os.kill(witness_of(job.wrapper.pid), stray)
+        time.sleep(1.5)
+        job.gets(os.kill, signal.SIGTERM)
+        job.gets(os.killpg, signal.SIGTERM)
+    job.end()
 
 
 def test_ctrl_c_reaches_the_job_once_and_ends_the_wrapper_too():
@@ -152,6 +228,7 @@ signal.raise_signal(signal.SIGINT)
         signal.signal(signal.SIGINT, signal.SIG_DFL)
         os.execv(WRAPPER[0], [*WRAPPER, *job])
     os.read(terminal, 1)
+    witness_of(pid)
     os.write(terminal, b"\x03")
     assert os.waitstatus_to_exitcode(os.waitpid(pid, 0)[1]) == -signal.SIGINT
     assert history()[-1]["outcome"] == "interrupted"
