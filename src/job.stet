@@ -17,8 +17,11 @@ const leftover_grace = 1s
 // A service manager signals a job's processes one at a time, starting with the wrapper.
 const sender_grace = 20ms
 
-// Schedulers send :usr1 or :usr2 to warn a job that its time is nearly up.
-pub const passed_signals: List<unix.SignalKind> = [:term, :int, :hup, :quit, :usr1, :usr2]
+// A scheduler may warn a job with any signal. One that ended the wrapper would kill the job with
+// it.
+pub const passed_signals: List<unix.SignalKind> = unix.SignalKind.all.filter(signal => {
+  signal.can_be_received and signal is not :chld | :cont | :tstp | :winch
+})
 
 pub data Finished { run: Run, ending: Ending }
 

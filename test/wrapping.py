@@ -14,6 +14,8 @@ from jobs import WRAPPER, history, python, run, run_tests, shell
 
 CATCHABLE = signal.valid_signals() - {signal.SIGKILL, signal.SIGSTOP}
 PASSED = [signal.SIGTERM, signal.SIGINT, signal.SIGHUP, signal.SIGQUIT, signal.SIGUSR1, signal.SIGUSR2]
+PASSED += [signal.SIGALRM, signal.SIGVTALRM, signal.SIGPROF, signal.SIGXCPU, signal.SIGIO, signal.SIGPWR]
+PASSED += [signal.SIGRTMIN, signal.SIGRTMAX]
 
 
 def test_the_job_keeps_its_arguments_streams_and_exit_code():
