@@ -194,6 +194,16 @@ test "run doesn't start a job whose menu or history can't be used" with scenario
   })
 }
 
+test "any menu reads back as it was planned" (runs: List<Run>, policy: Policy) with scenarios {
+  with_tool(() => {
+    write_file("h", runs.map(run => "{json.encode(run)}\n").join(""))
+    options = "--share {policy.share} --margin {policy.margin} --min-runs 1"
+    expect rightsize("plan {options} -o m").exit_code == 0
+    expect json.try_decode<Menu>(read_file("m") else "")
+      == menus.plan(menus.by_kind(runs), Policy { ..policy, min_runs: 1 }, 3)
+  })
+}
+
 test "every report can be printed for any history" (runs: List<Run>, policy: Policy) {
   grouped = menus.by_kind(runs)
   menu = menus.plan(grouped, policy, 2)

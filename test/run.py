@@ -70,6 +70,26 @@ def test_limits_are_applied_and_recorded():
     assert record["limits"] == {"memory_bytes": 1024 * M, "files": 200, "cpu_ms": 60000}, record
 
 
+def test_only_the_limit_on_time_leaves_a_grace():
+    job = shell("for each in v n t; do ulimit -S$each; ulimit -H$each; done; sleep 0.3", [])
+    _, done = run(job, "--memory", "1G", "--files", "200", "--cpu", "1500ms")
+    assert done.stdout.split() == [b"1048576", b"1048576", b"200", b"200", b"2", b"7"], done
+
+
+def test_the_history_is_found_by_the_variables():
+    here = os.getcwd()
+    variables = {"PATH": os.environ["PATH"]}
+    for name, value, path in [
+        ("HOME", here, ".local/state/rightsize/history.jsonl"),
+        ("XDG_STATE_HOME", f"{here}/state", "state/rightsize/history.jsonl"),
+        ("RIGHTSIZE_HISTORY", f"{here}/named", "named"),
+    ]:
+        variables[name] = value
+        subprocess.run([WRAPPER[0], "run", "--kind", name, "true"], env=variables, check=True)
+        with open(path) as lines:
+            assert [json.loads(line)["kind"] for line in lines] == [name]
+
+
 def test_inherited_limits_are_kept_and_cannot_be_exceeded():
     inherit = lambda: resource.setrlimit(resource.RLIMIT_NOFILE, (300, 500))
     job = shell("ulimit -Sn; sleep 0.3", [])

@@ -199,6 +199,16 @@ def test_a_signal_reaches_the_job_once_whether_it_is_sent_to_the_wrapper_or_its_
     job.end()
 
 
+def test_a_job_can_be_suspended_with_its_group():
+    job = Listener()
+    witness_of(job.wrapper.pid)
+    os.killpg(job.wrapper.pid, signal.SIGSTOP)
+    os.waitid(os.P_PID, job.wrapper.pid, os.WSTOPPED)
+    job.gets(os.killpg, signal.SIGCONT)
+    job.gets(os.killpg, signal.SIGTERM)
+    job.end()
+
+
 def test_a_job_that_has_left_the_group_still_gets_its_signals():
     job = Listener(setup="os.setpgid(0, 0)")
     job.gets(os.killpg, *PASSED)
