@@ -24,7 +24,7 @@
 - No other signal is passed on, so to suspend a job, signal its group. Under nohup, SIGHUP isn't passed on either.
 - A job ignores the signals that the wrapper was started ignoring. For SIGPIPE and SIGXFSZ, it's started through /usr/bin/env, whose own few megabytes may count toward its peak, and which gives a script with no #! line to sh. If that isn't GNU's, from 8.31 on, the job doesn't ignore those two, and the wrapper says so.
 - A job that's killed by a signal gives 128 plus its number, but SIGINT ends the wrapper by SIGINT too. If the wrapper is killed with SIGKILL, so is the job's main process, and nothing is recorded.
-- A run that exits with 0 is "not measured", and isn't evidence, if it was seen fewer than five times (about 5 ms), if one of its processes couldn't be read, or if a helper was still running a second after it ended. That helper is left to run.
+- A run that exits with 0 is "not measured", and isn't evidence, if it was seen fewer than five times (about 5 ms), if one of its processes couldn't be read, or if a helper was still running a second after it ended. That helper is left to run. It's also not measured if the wrapper has used half of an inherited limit on processor time, since it then stops looking, to stay alive.
 - If the kernel shows that a mebibyte or more was filled after the last look, that's added to the peak of address space, up to the limit. It errs high if that space was already reserved. If what's resident then comes within 10% of the limit, that counts as a helper's doing, if the job had any.
 - The peak of descriptors is one more than the highest number open, since that's what the limit binds, and includes inherited ones. If the kernel's table shows a burst that no look saw, it's the table's size.
 - A class has whole mebibytes, whole seconds, and a power of two of descriptors, from 64 up. It replaces all three existing limits, and may be higher than they are.

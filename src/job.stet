@@ -4,7 +4,7 @@ import exec
 import sockets
 import tasks
 import unix
-import ./amounts { Limits }
+import ./amounts { Limit, Limits }
 import ./launch
 import ./meter { Ending, Meter }
 import ./procfs
@@ -12,6 +12,7 @@ import ./runs { Kind, Run }
 import ./witness { Witness }
 
 const longest_pause = 20ms
+const resting_pause = 1s
 const leftover_grace = 1s
 
 // A service manager signals a job's processes one at a time, starting with the wrapper.
@@ -104,15 +105,19 @@ expect pause(1h, 5ms) == 100ms
 fn processor_time() -> Duration { Process.read_clock(:thread) / 1000 * 1us }
 
 // The main process isn't reaped until after the last sample, which so has all of its time.
-fn Watcher.watch(edit self, child: exec.Child, signals: sockets.SignalQueue) {
+// An inherited limit on processor time binds the wrapper too, and the job would die with it. So it
+// stops sampling once it has used half of `own_limit`.
+fn Watcher.watch(edit self, child: exec.Child, signals: sockets.SignalQueue, own_limit: Limit?) {
   began = Clock.monotonic()
   loop {
     has_ended = Exec.has_ended(child)
     before = processor_time()
-    _ = @sample()
+    is_resting = own_limit is some(limit) and before.ms() > limit / 2
+    if is_resting { @meter.note_gap() } else { _ = @sample() }
     @reap_orphans()
 
-    wait = pause(Clock.monotonic() - began, processor_time() - before)
+    took = processor_time() - before
+    wait = if is_resting { resting_pause } else { pause(Clock.monotonic() - began, took) }
     _ = tasks.limit_waits(wait, () => Exec.wait_without_reaping(child))
     @pass_on_signals(signals, child)
     if has_ended { return }
@@ -149,7 +154,7 @@ pub fn run(
     witness: Witness.new(),
   }
 
-  watcher.watch(child, signals)
+  watcher.watch(child, signals, me.limits.cpu)
   watcher.witness.dismiss()
   watcher.watch_leftovers()
   watcher.reap_orphans()

@@ -120,6 +120,19 @@ def test_a_warning_that_nobody_reads_costs_neither_the_record_nor_the_exit_code(
     assert history()[-1]["outcome"] == {"at_limit": ["cpu"]}
 
 
+def test_watching_a_job_does_not_use_up_an_inherited_limit_on_time():
+    # The wrapper starts with most of its second spent, as it would be after watching for a minute.
+    launch = python("""
+import resource
+resource.setrlimit(resource.RLIMIT_CPU, (1, 1))
+while time.process_time() < 0.7: pass
+os.execv(sys.argv[1], sys.argv[1:])
+""")
+    crowd = shell("for each in $(seq 50); do sleep 10 & done; wait", [])
+    assert subprocess.run([*launch, *WRAPPER, *crowd], timeout=60).returncode == 0
+    assert history()[-1]["outcome"] == "unmeasured"
+
+
 def test_killing_the_wrapper_kills_the_job_and_records_nothing():
     before = history()
     wrapper = subprocess.Popen([*WRAPPER, *python("os.write(1, b'!'); time.sleep(30)")], stdout=subprocess.PIPE)
