@@ -30,20 +30,33 @@ The history has a line of JSON for each run. It's in the file that `--history` o
 
 ## What it can miss
 - Limits bind each process, so a peak is that of the job's hungriest process, and not a total.
-- It looks at the job every 1 to 20 ms, or less often if the job has hundreds of processes. The kernel remembers a process's peak address space between looks, but a process that lives only between two, or grows just before it exits, can be under-measured.
+- It looks at the job every 1 to 20 ms, or less often if the job has hundreds of processes. The kernel remembers a process's peak address space between looks, but not once it has exited. Memory that's filled after the last look is estimated from the job's peak of resident memory. That misses space that's reserved then and never filled, and growth in a process that has less resident than another of the job's had. Descriptors that are opened after the last look are missed too. A job that ends like that needs a larger `--margin`.
 - Linux doesn't report a refused allocation. One that's refused far below the limit is recorded as an ordinary failure, and if a script then ignores the failure and exits with 0, as a success. Begin job scripts with `set -e`.
+- A script's solver that comes within 10% of a limit is recorded as having hit it, even if it finished. A class leaves at least that much room above the runs that it covers, so a margin below 12% gives just over 11%.
+- A wrapped job starts with no signals blocked. NOTES.md has that and the few other things that it doesn't inherit. To keep SIGPIPE and SIGXFSZ ignored, the wrapper needs GNU env 8.31 or later.
 
 ## What's proved
+**The proofs about classes stop at the recorded peaks and outcomes.** Nothing proves that those are what a job really used, or how it really ended. If a peak was missed, a class can be too small for every run of the job, with all of this still true.
+
 For any list of recorded runs, and any options:
-- Each kind's class covers at least the requested share of its successful runs, in all three resources at once, with the margin on top.
+- Each kind's class covers at least the requested share of its successful runs, in all three resources at once, with the margin on top. Those runs' peaks are also too far below the class to be taken for hitting it.
 - A kind gets a class exactly when it has enough successful runs. Runs that hit a limit, or ended any other way, don't count toward that.
 - Of a kind's runs that succeeded or hit a limit, no more than the remaining share are known not to fit its class. A run that hit a limit is known not to fit that limit, or any lower one.
 - The menu has no more classes than were asked for.
-- The limits chosen for a run are those of its class, or its existing ones if it has no class.
-- A replay picks out exactly the runs that are known not to fit, and only a successful run is judged to fit.
+- A replay's list is exactly the runs that are known not to fit, in their order, with any repeats. Its counts of fit, would fail and unknown are exact, and only a successful run is counted as a fit. Printing them is only tested.
+
+For any looks at a job, once they've been read from /proc:
+- No recorded peak is below what a look saw.
+- A run is only a success if it exited with 0, and no helper was seen near a limit. Once it's been noted as interrupted, partly unseen or past its time, nothing later makes it one. Noticing those three is only tested.
+- A run that hit a limit is recorded with a limit on that resource.
+
+For `run`:
+- The limits that it asks for are those of the kind's class on the menu that it read, or the existing ones if there's no class. Turning the options into limits, and having the kernel apply them, are only tested.
+- Once a job has been watched to its end, its run is handed to the history. `run` then returns the code for the job's ending, even if recording fails. That the code is the one a shell would give is only tested.
 
 ## What's only tested
-- Measuring a job, telling whether it hit a limit, applying limits and passing on signals. test/run.py tries these on real processes.
+- Measuring a job, telling whether it hit a limit, and applying limits. test/run.py tries these on real processes, including ones that grow just before they exit, and runs scripts in the classes that were planned for them.
+- That wrapping doesn't change a job. test/wrapping.py compares what a wrapped and a bare job inherit, and counts the signals that arrive when they're sent to the wrapper or to its group. An unreadable process and an older env are only tried against fakes.
 - That the waste is small. A kind's need is compared with an exhaustive search. The classes come from a local search, which on 200 small random cases allots 0.4% more than the best menu on average, and 15% more at worst.
 - Reading and writing the history and the menu, with writers at the same time, failing disks and power cuts.
 - The command line, the waste figures and the printed tables. test/large.py checks a plan and a replay of 100,000 runs against the rules. A million runs of 10,000 kinds take about 2 s for each command.
