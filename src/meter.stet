@@ -49,6 +49,12 @@ spec fn Meter.is_in_doubt(self) -> Bool {
   @was_interrupted or @has_gap or @overrun is not none or @neared_by_helpers != Limits {}
 }
 
+spec fn Meter.gives_no_cause_for_doubt(self) -> Bool {
+  not @is_in_doubt()
+    and @sightings >= 5
+    and not (@starting_limits?.memory is some(limit) and @final_resident * 10 >= limit * 9)
+}
+
 pub fn Meter.new() -> Meter { Meter {} }
 
 pub fn Meter.add_main(edit self, process: Snapshot) {
@@ -151,6 +157,7 @@ fn Meter.limits_hit(self, ending: Ending) -> Limits {
 
 fn Meter.outcome(self, ending: Ending) -> Outcome {
   claim if result is :succeeded { ending == :exited(0) and not @is_in_doubt() }
+  claim if ending == :exited(0) and @gives_no_cause_for_doubt() { result is :succeeded }
 
   if @was_interrupted { return :interrupted }
 
@@ -182,6 +189,7 @@ fn Meter.peak_files(self, limit: Limit?) -> Size {
 pub fn Meter.finish(self, kind: Kind, started: Moment, ending: Ending) -> Run {
   claim @seen.fits_in(result.peaks) and @final_resident <= result.peaks.memory
   claim if result.outcome is :succeeded { ending == :exited(0) and not @is_in_doubt() }
+  claim if ending == :exited(0) and @gives_no_cause_for_doubt() { result.outcome is :succeeded }
 
   // Without the limit that it hit, a run couldn't raise its kind's need or fail a replay.
   claim if result.outcome is :at_limit(resources) {
