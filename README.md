@@ -52,6 +52,7 @@ For any looks at a job, once they've been read from /proc:
 - A run that hit a limit is recorded with a limit on that resource.
 
 For `run`:
+- It tries to start the job once, unless it fails first, and never twice.
 - The limits that it asks for are those of the kind's class on the menu that it read, or the existing ones if there's no class. Turning the options into limits, and having the kernel apply them, are only tested.
 - Once a job has been watched to its end, its run is handed to the history. `run` then returns the code for the job's ending, even if recording fails. That the code is the one a shell would give is only tested.
 

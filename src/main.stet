@@ -118,6 +118,9 @@ fn RunOptions.existing_limits(self) -> Limits {
 }
 
 fn run_job(path: Path, program: cli.Setting, arguments: [Text], options: RunOptions) -> u8 {
+  claim job.run.calls.size <= 1
+  claim if succeeds { job.run called }
+
   // A job starts under its kind's class on the menu that was named, or else its existing limits.
   claim before job.run(kind, _, _, applied, _) {
     kind == options.kind
