@@ -73,6 +73,26 @@ test "a burst of descriptors between snapshots is bounded by the table and the l
   expect watched(Snapshot { ..process(files: 65), table_size: 128 }).run().peaks.files == 65
 }
 
+// It's seen holding 42M and then fills 48M more, though no more than 50M is ever resident.
+test "a solver whose memory may have run out after the last snapshot isn't evidence" {
+  (limit, resident) = (100 * mebibyte, 50 * mebibyte)
+  expect grown_to(resident, limit).outcome(:exited(1)) == :at_limit([:memory])
+  expect grown_to(resident, limit, is_helper: true).outcome(:exited(0)) == :unmeasured
+
+  expect grown_to(resident, limit).outcome(:exited(0)) == :succeeded
+  expect grown_to(resident - 1, limit).outcome(:exited(1)) == :failed(1)
+  expect grown_to(resident - 1, limit, is_helper: true).outcome(:exited(0)) == :succeeded
+}
+
+test "a solver whose descriptors may have run out between snapshots isn't evidence" {
+  burst = Snapshot { ..process(), table_size: 256 }
+  expect watched(burst).outcome(:exited(1)) == :at_limit([:files])
+  expect watched(helper: burst).outcome(:exited(0)) == :unmeasured
+
+  expect watched(burst).outcome(:exited(0)) == :succeeded
+  expect watched(helper: Snapshot { ..burst, table_size: 128 }).outcome(:exited(0)) == :succeeded
+}
+
 test "a failure is put down to a limit only if it came near one" {
   expect watched(process(memory: 899)).outcome(:exited(1)) == :failed(1)
   expect watched(process(memory: 899)).outcome(:killed(11)) == :killed(11)

@@ -128,6 +128,37 @@ finally: os._exit(1)
     run(shell('"$@"; exit 0', solver), "--memory", "150M", outcome={"at_limit": ["memory"]})
 
 
+def test_running_out_of_memory_that_is_partly_reserved_just_before_the_end():
+    # What's resident never comes near the limit.
+    solver = python("""
+def fill(): return mmap.mmap(-1, 1 << 20, mmap.MAP_PRIVATE | mmap.MAP_POPULATE)
+kept = [mmap.mmap(-1, 40 << 20)] + [fill() for _ in range(70)]
+time.sleep(2)
+try:
+    while True: kept.append(fill())
+finally: os._exit(1)
+""")
+    subprocess.run([*WRAPPER, "--memory", "150M", *shell('"$@"; exit 0', solver)], check=True, timeout=60)
+    # It's only known to have hit the limit if a look happened to catch it there.
+    assert history()[-1]["outcome"] in ["unmeasured", {"at_limit": ["memory"]}], history()[-1]
+    run(solver, "--memory", "150M", code=1, outcome={"at_limit": ["memory"]})
+
+
+def test_running_out_of_descriptors_between_two_looks():
+    solver = python("""
+time.sleep(0.5)
+try:
+    while True: os.dup(1)
+except OSError: os.closerange(3, 256)
+time.sleep(0.3)
+sys.exit(1)
+""")
+    subprocess.run([*WRAPPER, "--files", "256", *shell('"$@"; exit 0', solver)], check=True, timeout=60)
+    # A look that catches the burst halfway hides the rest of it.
+    record = history()[-1]
+    assert record["outcome"] != "succeeded" or record["peaks"]["files"] < 256 * 0.9, record
+
+
 def test_a_job_that_cannot_start_is_not_recorded():
     before = history()
     with open("plain", "w") as file:
