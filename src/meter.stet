@@ -186,10 +186,26 @@ fn Meter.peak_files(self, limit: Limit?) -> Size {
   max(@seen.files, min(@table_size, limit else @table_size))
 }
 
+// Whether a run's record puts it within a tenth of a limit, and higher than any look saw it.
+spec fn is_estimated_near(run: Run, seen: Amounts, resource: Resource) -> Bool {
+  peak = run.peaks.get(resource)
+  run.limits.get(resource) is some(limit)
+    and seen.get(resource) < peak <= limit
+    and peak * 10 >= limit * 9
+}
+
 pub fn Meter.finish(self, kind: Kind, started: Moment, ending: Ending) -> Run {
   claim @seen.fits_in(result.peaks) and @final_resident <= result.peaks.memory
   claim if result.outcome is :succeeded { ending == :exited(0) and not @is_in_doubt() }
   claim if ending == :exited(0) and @gives_no_cause_for_doubt() { result.outcome is :succeeded }
+
+  // Only a lone process's clean exit shows that a limit was enough for a peak that near to it.
+  claim every resource: Resource {
+    if is_estimated_near(result, @seen, resource) {
+      result.outcome is not :failed(_) | :killed(_)
+        and not (result.outcome is :succeeded and @has_helpers)
+    }
+  }
 
   // Without the limit that it hit, a run couldn't raise its kind's need or fail a replay.
   claim if result.outcome is :at_limit(resources) {
