@@ -27,6 +27,7 @@
 - A run that exits with 0 is "not measured", and isn't evidence, if it was seen fewer than five times (about 5 ms), if one of its processes couldn't be read, or if a helper was still running a second after it ended. That helper is left to run. It's also not measured if the wrapper has used half of an inherited limit on processor time, since it then stops looking, to stay alive.
 - If the kernel shows that a mebibyte or more was filled after the last look, that's added to the peak of address space, up to the limit. It errs high if that space was already reserved. If what's resident then comes within 10% of the limit, that counts as a helper's doing, if the job had any.
 - The peak of descriptors is one more than the highest number open, since that's what the limit binds, and includes inherited ones. If the kernel's table shows a burst that no look saw, it's the table's size.
+- If either of those two estimates comes within 10% of the limit, a run that doesn't exit with 0 has hit it, and one that does is not measured if it had helpers.
 - A class has whole mebibytes, whole seconds, and a power of two of descriptors, from 64 up. It replaces all three existing limits, and may be higher than they are.
 - A class also keeps the runs that it covers from counting as near a limit, by the first rule above. So a margin below 12% gives just over 11%, and a job of a few seconds may get one more second.
 - Waste counts the three resources equally, and weighs each kind by its number of runs. The whole history counts, however old.

@@ -145,6 +145,19 @@ fn Meter.neared_late(self) -> Limit? {
   if_near(:memory, @final_resident, limit)
 }
 
+// Returns the limits that the job may have come near between snapshots, going by estimates.
+fn Meter.maybe_neared(self) -> Limits {
+  Limits { memory, files, .. } = @starting_limits else return Limits {}
+  Limits {
+    memory: @if_estimate_nears(:memory, @peak_memory(memory), memory),
+    files: @if_estimate_nears(:files, @peak_files(files), files),
+  }
+}
+
+fn Meter.if_estimate_nears(self, resource: Resource, peak: Int, limit: Limit?) -> Limit? {
+  if @seen.get(resource) < peak <= (try limit) { if_near(resource, peak, limit) } else { none }
+}
+
 fn Meter.limits_hit(self, ending: Ending) -> Limits {
   // The kernel doesn't say which process grew, so it may have been any helper.
   late = Limits { memory: @neared_late() }
@@ -152,12 +165,17 @@ fn Meter.limits_hit(self, ending: Ending) -> Limits {
 
   // A program may catch SIGXCPU and exit cleanly, and a script may outlive the program it ran.
   hit = Limits { cpu: @overrun }.or_else(by_helpers)
-  if ending == :exited(0) { hit } else { @neared_by_main.or_else(hit).or_else(late) }
+  if ending == :exited(0) { return hit }
+  @neared_by_main.or_else(hit).or_else(late).or_else(@maybe_neared())
+}
+
+fn Meter.was_measured(self) -> Bool {
+  may_hide_a_kill = @has_helpers and @maybe_neared() != Limits {}
+  @sightings >= min_sightings and not @has_gap and not may_hide_a_kill
 }
 
 fn Meter.outcome(self, ending: Ending) -> Outcome {
   claim if result is :succeeded { ending == :exited(0) and not @is_in_doubt() }
-  claim if ending == :exited(0) and @gives_no_cause_for_doubt() { result is :succeeded }
 
   if @was_interrupted { return :interrupted }
 
@@ -166,7 +184,7 @@ fn Meter.outcome(self, ending: Ending) -> Outcome {
   if not resources.is_empty() { return :at_limit(resources) }
 
   match ending {
-    :exited(0) => if @has_gap or @sightings < min_sightings { :unmeasured } else { :succeeded }
+    :exited(0) => if @was_measured() { :succeeded } else { :unmeasured }
     :exited(code) => :failed(code)
     :killed(signal) => :killed(signal)
   }
@@ -197,7 +215,11 @@ spec fn is_estimated_near(run: Run, seen: Amounts, resource: Resource) -> Bool {
 pub fn Meter.finish(self, kind: Kind, started: Moment, ending: Ending) -> Run {
   claim @seen.fits_in(result.peaks) and @final_resident <= result.peaks.memory
   claim if result.outcome is :succeeded { ending == :exited(0) and not @is_in_doubt() }
-  claim if ending == :exited(0) and @gives_no_cause_for_doubt() { result.outcome is :succeeded }
+  claim if ending == :exited(0) and @gives_no_cause_for_doubt() {
+    result.outcome is :succeeded
+      or (@has_helpers
+        and (is_estimated_near(result, @seen, :memory) or is_estimated_near(result, @seen, :files)))
+  }
 
   // Only a lone process's clean exit shows that a limit was enough for a peak that near to it.
   claim every resource: Resource {

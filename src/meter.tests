@@ -63,7 +63,7 @@ test "a solver that runs out of memory after the last snapshot has hit its limit
   expect grown_to(near, limit, is_helper: true).outcome(:exited(0)) == :at_limit([:memory])
 
   expect grown_to(near, limit).outcome(:exited(0)) == :succeeded
-  expect grown_to(near - 1, limit, is_helper: true).outcome(:exited(0)) == :succeeded
+  expect grown_to(near - 1, limit, is_helper: true).outcome(:exited(0)) == :unmeasured
   expect grown_to(limit + 1, limit, is_helper: true).outcome(:exited(0)) == :succeeded
 }
 

@@ -34,8 +34,9 @@ def test_memory_that_is_filled_just_before_the_end_is_recorded():
     solver = python("""
 held = mmap.mmap(-1, 40 << 20)
 time.sleep(2.5)
-os.write(1, b"%d" % (int(open("/proc/self/statm").read().split()[0]) * mmap.PAGESIZE + (20 << 20)))
+peak = int(open("/proc/self/statm").read().split()[0]) * mmap.PAGESIZE + (20 << 20)
 mmap.mmap(-1, 20 << 20, mmap.MAP_PRIVATE | mmap.MAP_POPULATE)
+os.write(1, b"%d" % peak)
 os._exit(0)
 """)
     forms = [solver, shell('set -e; "$@"; true', solver), shell('("$@" &) | cat', solver)] * 3
@@ -49,9 +50,11 @@ os._exit(0)
         records = {record["kind"]: record for record in history()}
         for at, real in enumerate(real_peaks):
             record = records[f"late{at}"]
-            assert record["outcome"] == "succeeded", record
+            peak, limit = record["peaks"]["memory_bytes"], record["limits"].get("memory_bytes")
             # The kernel's count of resident pages is rough, and a look may see the block half filled.
-            assert real - 2 * M < record["peaks"]["memory_bytes"] < real + 22 * M, (real, record)
+            assert real - 2 * M < peak < real + 22 * M, (real, record)
+            may_hide_a_kill = forms[at] != solver and limit and peak * 10 >= limit * 9
+            assert record["outcome"] == ("unmeasured" if may_hide_a_kill else "succeeded"), record
 
     run_all()
     rightsize("plan", "--min-runs", "1", "--classes", "99", "-o", "menu")
