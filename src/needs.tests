@@ -37,6 +37,12 @@ test "runs that died small don't pull the need down" {
   expect need(successes(5, 100) + kills(500, 10), usual) == sized(120)
 }
 
+test "runs that were killed at a low limit aren't evidence that a higher one is enough" {
+  outgrown = successes(5, 100) + kills(5, 200)
+  expect need(kills(90, 50) + outgrown, usual) == sized(241)
+  expect need(kills(90, 150) + outgrown, usual) == sized(241)
+}
+
 test "descriptors are rounded up to a whole table" {
   expect padded(Amounts { files: 53 }, 20).files == 64
   expect padded(Amounts { files: 54 }, 20).files == 128
