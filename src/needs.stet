@@ -3,7 +3,7 @@ import json { Json }
 import ./amounts { Amounts, Usage, mebibyte, ms_per_second, smallest_table }
 import ./cover
 import ./nearness { stays_clear }
-import ./replay { is_known_not_to_fit }
+import ./replay { is_known_not_to_fit, is_known_to_fit }
 import ./runs { Run }
 
 pub type Share = Int where 1 <= it <= 100
@@ -36,11 +36,15 @@ pub spec fn covers_share(runs: [Run], limits: Amounts, policy: Policy) -> Bool {
     >= runs.count(run => run.outcome is :succeeded) * policy.share
 }
 
+// A run that hit a limit can show that these limits are too low, but never that they're enough.
+spec fn is_evidence(run: Run, limits: Amounts) -> Bool {
+  run.outcome is :succeeded or (run.outcome is :at_limit(_) and is_known_not_to_fit(run, limits))
+}
+
 // The harm to avoid is limits that are already known to kill too many of a job's runs.
 pub spec fn spares_share(runs: [Run], limits: Amounts, policy: Policy) -> Bool {
-  runs.count(
-    run => run.outcome is :succeeded | :at_limit(_) and not is_known_not_to_fit(run, limits)
-  ) * 100 >= runs.count(run => run.outcome is :succeeded | :at_limit(_)) * policy.share
+  runs.count(run => is_known_to_fit(run, limits)) * 100
+    >= runs.count(run => is_evidence(run, limits)) * policy.share
 }
 
 pub spec fn suits(runs: [Run], limits: Amounts, policy: Policy) -> Bool {

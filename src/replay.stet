@@ -24,7 +24,7 @@ pub spec fn is_known_not_to_fit(run: Run, class: Amounts?) -> Bool {
   }
 }
 
-spec fn is_known_to_fit(run: Run, class: Amounts?) -> Bool {
+pub spec fn is_known_to_fit(run: Run, class: Amounts?) -> Bool {
   run.outcome is :succeeded and not is_known_not_to_fit(run, class)
 }
 

@@ -53,6 +53,6 @@ test "no more of a kind's runs would fail on its own menu than the share allows"
     if succeeded < 2 { continue }
     summary = summarize(its_runs, menu)
     expect summary.fit * 100 >= succeeded * share
-    expect summary.would_fail * 100 <= its_runs.size * (100 - share)
+    expect summary.would_fail * 100 <= (summary.fit + summary.would_fail) * (100 - share)
   }
 }
