@@ -3,7 +3,7 @@
 ## Open questions
 - **Is it acceptable that rule 6 isn't met in full?** A job starts with no signals blocked, with SIGCHLD not ignored, with no ambient capabilities, and with /dev/null for a standard stream that was closed, whatever the wrapper was started with. Stet's runtime changes these before `main` or as it starts a child. Getting the blocked signals back would take a launcher in C, or passing every run and its environment through a shell, so it's been left. To start a job with a signal blocked, put `env --block-signal=USR2` in front of it, inside the wrapper.
 - **What is a job's "existing limit"?** Taken to be whatever its `run` line asks for, or else what it inherits. Limits are Linux's resource limits, which bind each process and not a whole job, so a peak is that of the job's hungriest process.
-- **What does a run killed at a limit count as, if not as evidence?** Ignoring it would leave a job that has outgrown its limit stuck there, since only its small runs succeed. So it counts as a run that needed more than that limit, and can only raise a job's need. It's subject to the requested share like any other run, so one runaway in twenty doesn't size a job at 95%.
+- **What does a run killed at a limit count as, if not as evidence?** Ignoring it would leave a job that has outgrown its limit stuck there, since only its small runs succeed. So it counts as a run that needed more than that limit, and can only raise a job's need. It counts against a class that has no room for it, and is left out for one that has. So at 95%, one runaway for every 19 successes doesn't size a job.
 - **How is a run known to have died at a limit?** Linux only says so for processor time. The rest is inferred from how near the run came. One large allocation that's refused far below the limit looks like any other failure: it's never evidence, but it doesn't raise the need either. If a script ignores such a failure and exits with 0, it's taken at its word, since /proc shows nothing else.
 - **Did a script that exits with 0 succeed, if its solver came within 10% of a limit?** The solver's own ending can't be seen, so rule 2 decides: it's recorded as having hit the limit, even if it really finished, and a replay lists it. A class leaves room so that this can't happen to a run that's no larger than those it covers. It can to one that has grown, by 8% at the default margin, or by almost any amount at a margin below 12%. That errs toward a larger class.
 

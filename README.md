@@ -41,7 +41,7 @@ The history has a line of JSON for each run. It's in the file that `--history` o
 For any list of recorded runs, and any options:
 - Each kind's class covers at least the requested share of its successful runs, in all three resources at once, with the margin on top. Those runs' peaks are also too far below the class to be taken for hitting it.
 - A kind gets a class exactly when it has enough successful runs. Runs that hit a limit, or ended any other way, don't count toward that.
-- Of a kind's runs that succeeded or hit a limit, no more than the remaining share are known not to fit its class. A run that hit a limit is known not to fit that limit, or any lower one.
+- A run that hit a limit can count against a class, and never for it. Of a kind's successful runs, together with those that hit a limit and are known not to fit its class, the requested share are successes that fit. A run that hit a limit is known not to fit that limit, or any lower one.
 - The menu has no more classes than were asked for.
 - A replay's list is exactly the runs that are known not to fit, in their order, with any repeats. Its counts of fit, would fail and unknown are exact, and only a successful run is counted as a fit. Printing them is only tested.
 

@@ -59,27 +59,50 @@ pub fn need(runs: [Run], policy: Policy) -> Amounts? {
   successes = runs.filter(run => run.outcome is :succeeded)
   if successes.size < policy.min_runs { return none }
 
-  // Runs that hit a limit get a say of their own, which can only add to what the successes need.
-  // Without it, a job that has outgrown its limit would be sized by the runs that were small enough
-  // to survive.
-  attempts = runs.filter(run => run.outcome is :succeeded | :at_limit(_))
   for_successes = enough_for_share(successes, policy)
-  for_attempts = enough_for_share(attempts, policy)
-  limits = for_successes.join(for_attempts)
-
+  limits = raised_for_kills(runs, for_successes, policy)
   proof count_in_filter(
     runs,
     run => run.outcome is :succeeded,
-    run => has_room(run, for_successes, policy.margin),
+    run => room_for(run, policy.margin).fits_in(for_successes),
     run => run.outcome is :succeeded and covers(run, limits, policy.margin),
   )
-  proof count_in_filter(
-    runs,
-    run => run.outcome is :succeeded | :at_limit(_),
-    run => has_room(run, for_attempts, policy.margin),
-    run => run.outcome is :succeeded | :at_limit(_) and not is_known_not_to_fit(run, limits),
-  )
   limits
+}
+
+// Without this, a job that has outgrown its limit would be sized by the runs that were small enough
+// to survive. A killed run only has a say until the limits have room for it, or it would count
+// toward their share. So once they're raised, the remaining runs are weighed again.
+fn raised_for_kills(runs: [Run], lowest: Amounts, policy: Policy) -> Amounts {
+  claim lowest.fits_in(result) and spares_share(runs, result, policy)
+
+  var limits = lowest
+  loop {
+    weighed = runs.filter(run => has_a_say(run, limits, policy.margin))
+    wanted = enough_for_share(weighed, policy)
+    if wanted.fits_in(limits) {
+      proof count_in_filter(
+        runs,
+        run => has_a_say(run, limits, policy.margin),
+        run => room_for(run, policy.margin).fits_in(wanted),
+        run => is_known_to_fit(run, limits),
+      )
+      proof count_in_step(
+        runs,
+        runs,
+        run => is_evidence(run, limits),
+        run => has_a_say(run, limits, policy.margin),
+      )
+      return limits
+    }
+
+    limits = limits.join(wanted)
+  }
+}
+
+fn has_a_say(run: Run, limits: Amounts, margin: Margin) -> Bool {
+  run.outcome is :succeeded
+    or (run.outcome is :at_limit(_) and not room_for(run, margin).fits_in(limits))
 }
 
 spec fn has_room(run: Run, limits: Amounts, margin: Int) -> Bool {
@@ -87,7 +110,8 @@ spec fn has_room(run: Run, limits: Amounts, margin: Int) -> Bool {
 }
 
 fn enough_for_share(runs: [Run], policy: Policy) -> Amounts {
-  claim runs.count(run => has_room(run, result, policy.margin)) * 100 >= runs.size * policy.share
+  claim runs.count(run => room_for(run, policy.margin).fits_in(result)) * 100
+    >= runs.size * policy.share
 
   demands = runs.map(run => room_for(run, policy.margin))
   limits = cover.cheapest(demands, (demands.size * policy.share).ceil_div(100))
@@ -95,7 +119,7 @@ fn enough_for_share(runs: [Run], policy: Policy) -> Amounts {
     demands,
     runs,
     demand => demand.fits_in(limits),
-    run => has_room(run, limits, policy.margin),
+    run => room_for(run, policy.margin).fits_in(limits),
   )
   limits
 }
@@ -146,6 +170,8 @@ pub proof fn more_still_suits(runs: [Run], low: Amounts, high: Amounts, policy: 
     run => run.outcome is :succeeded and covers(run, low, policy.margin),
     run => run.outcome is :succeeded and covers(run, high, policy.margin),
   )
+  count_in_step(runs, runs, run => is_known_to_fit(run, low), run => is_known_to_fit(run, high))
+  count_in_step(runs, runs, run => is_evidence(run, high), run => is_evidence(run, low))
 }
 
 proof fn count_in_step<A: Exact, B: Exact>(xs: [A], ys: [B], f: fn(A) -> Bool, g: fn(B) -> Bool) {
