@@ -3,6 +3,7 @@
 import json
 import os
 import resource
+import signal
 import subprocess
 
 from jobs import M, WRAPPER, history, python, rightsize, run, run_tests, shell
@@ -160,6 +161,21 @@ sys.exit(1)
     # A look that catches the burst halfway hides the rest of it.
     record = history()[-1]
     assert record["outcome"] != "succeeded" or record["peaks"]["files"] < 256 * 0.9, record
+
+
+def test_running_out_of_time_between_two_looks():
+    # Looks are a second apart in a job of 1,500 processes. Stopping the wrapper is a surer way to delay one.
+    spin = python("while True: pass")
+    for code, outcome in [(0, "unmeasured"), (1, {"at_limit": ["cpu"]})]:
+        script = shell(f'sleep 0.3; echo; read _; "$@"; echo; exit {code}', spin)
+        pipes = dict(stdin=subprocess.PIPE, stdout=subprocess.PIPE)
+        wrapper = subprocess.Popen([*WRAPPER, "--cpu", "1s", *script], **pipes)
+        wrapper.stdout.readline()
+        wrapper.send_signal(signal.SIGSTOP)
+        wrapper.stdin.close()
+        wrapper.stdout.readline()
+        wrapper.send_signal(signal.SIGCONT)
+        assert (wrapper.wait(20), history()[-1]["outcome"]) == (code, outcome), history()[-1]
 
 
 def test_a_job_that_cannot_start_is_not_recorded():
