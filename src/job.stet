@@ -32,10 +32,12 @@ type Watcher {
   // The children that this process had before the job, such as a shell's `>(tee log)`.
   bystanders: Set<Int>,
   witness: Witness,
+  last_sample_began: MonotonicTime,
 }
 
 // Shows the meter each of the job's processes. Returns true if any is still running.
 fn Watcher.sample(edit self) -> Bool {
+  since = replace(edit @last_sample_began, Clock.monotonic())
   var waiting: List<Int> = [Process.pid()]
   var visited = copy @bystanders, is_running = false
   while waiting.pop() is some(pid) {
@@ -52,12 +54,17 @@ fn Watcher.sample(edit self) -> Bool {
     if process.is_running { is_running = true }
   }
 
+  @meter.add_unseen_time((Clock.monotonic() - since).ms() * Process.cpus().size)
   is_running
 }
 
-// Waits for one of the job's processes that has ended, and notes its peak of resident memory.
+// Waits for one of the job's processes that has ended, and notes what the kernel says that it used.
 fn Watcher.reap(edit self, child: exec.Child) -> exec.StopResult {
-  if Exec.resource_usage(child) is :ok(_, _, some(bytes)) { @meter.add_resident_peak(bytes) }
+  if Exec.resource_usage(child) is :ok(user_micros, kernel_micros, resident_peak) {
+    @meter.add_family_time((user_micros + kernel_micros) / 1000)
+    if resident_peak is some(bytes) { @meter.add_resident_peak(bytes) }
+  }
+
   exec.wait_for_end(child)
 }
 
@@ -146,12 +153,14 @@ pub fn run(
   me = procfs.snapshot(Process.pid()) else fail error.other("can't watch a job without /proc")
 
   started = Clock.now().round_down(1s)
+  launched = Clock.monotonic()
   child = launch.start(program, arguments, limits)
   var watcher = Watcher {
     meter: Meter.new(),
     main: Exec.pid(child),
     bystanders: Set.of(me.children),
     witness: Witness.new(),
+    last_sample_began: launched,
   }
 
   watcher.watch(child, signals, me.limits.cpu)

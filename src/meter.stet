@@ -29,6 +29,10 @@ pub type Meter {
   // The highest peak of resident memory that a snapshot saw, and that the kernel reported later.
   seen_resident: Size = 0,
   final_resident: Limit = 0,
+  // Two bounds on processor time: the most that could have been used between two looks, and the
+  // most that the kernel reported for a process together with its descendants.
+  unseen_time: Size = 0,
+  family_time: Size = 0,
   // The limit on processor time, if the main process went past it.
   overrun: Limit? = none,
   // The limits that were neared. A process may have set its own.
@@ -96,6 +100,9 @@ pub fn Meter.add_resident_peak(edit self, bytes: Int) {
     @note_gap()
   }
 }
+
+pub fn Meter.add_unseen_time(edit self, ms: Size) { @unseen_time = max(@unseen_time, ms) }
+pub fn Meter.add_family_time(edit self, ms: Size) { @family_time = max(@family_time, ms) }
 
 // Notes that part of the job couldn't be watched.
 pub fn Meter.note_gap(edit self) { @has_gap = true }
@@ -212,6 +219,13 @@ spec fn is_estimated_near(run: Run, seen: Amounts, resource: Resource) -> Bool {
     and peak * 10 >= limit * 9
 }
 
+// Whether all that's known leaves room for a process to have used up its time, well out of sight.
+spec fn Meter.may_have_run_out_of_time(self) -> Bool {
+  @starting_limits?.cpu is some(limit)
+    and @seen.cpu + 250 < limit <= @seen.cpu + @unseen_time
+    and limit <= @family_time
+}
+
 pub fn Meter.finish(self, kind: Kind, started: Moment, ending: Ending) -> Run {
   claim @seen.fits_in(result.peaks) and @final_resident <= result.peaks.memory
   claim if result.outcome is :succeeded { ending == :exited(0) and not @is_in_doubt() }
@@ -227,6 +241,10 @@ pub fn Meter.finish(self, kind: Kind, started: Moment, ending: Ending) -> Run {
       result.outcome is not :failed(_) | :killed(_)
         and not (result.outcome is :succeeded and @has_helpers)
     }
+  }
+
+  claim if @may_have_run_out_of_time() {
+    result.outcome is :unmeasured | :interrupted | :at_limit(_)
   }
 
   // Without the limit that it hit, a run couldn't raise its kind's need or fail a replay.
