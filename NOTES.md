@@ -28,6 +28,7 @@
 - If the kernel shows that a mebibyte or more was filled after the last look, that's added to the peak of address space, up to the limit. It errs high if that space was already reserved. If what's resident then comes within 10% of the limit, that counts as a helper's doing, if the job had any.
 - The peak of descriptors is one more than the highest number open, since that's what the limit binds, and includes inherited ones. If the kernel's table shows a burst that no look saw, it's the table's size.
 - If either of those two estimates comes within 10% of the limit, a run that doesn't exit with 0 has hit it, and one that does is not measured if it had helpers.
+- So it is for processor time, if a helper could have come that near between two looks. That goes by the longest wait between looks on all of the wrapper's cores, and by the time that the kernel counted for the whole job.
 - A class has whole mebibytes, whole seconds, and a power of two of descriptors, from 64 up. It replaces all three existing limits, and may be higher than they are.
 - A class also keeps the runs that it covers from counting as near a limit, by the first rule above. So a margin below 12% gives just over 11%, and a job of a few seconds may get one more second.
 - Waste counts the three resources equally, and weighs each kind by its number of runs. The whole history counts, however old.

@@ -56,7 +56,13 @@ spec fn Meter.is_in_doubt(self) -> Bool {
 spec fn Meter.gives_no_cause_for_doubt(self) -> Bool {
   not @is_in_doubt()
     and @sightings >= 5
+    and not (@starting_limits?.cpu is some(time) and @may_have_neared(time))
     and not (@starting_limits?.memory is some(limit) and @final_resident * 10 >= limit * 9)
+}
+
+spec fn Meter.may_have_neared(self, time_limit: Int) -> Bool {
+  most = min(@seen.cpu + @unseen_time, @family_time)
+  most > @seen.cpu + 250 and (most + 250) * 10 >= time_limit * 9
 }
 
 pub fn Meter.new() -> Meter { Meter {} }
@@ -154,11 +160,18 @@ fn Meter.neared_late(self) -> Limit? {
 
 // Returns the limits that the job may have come near between snapshots, going by estimates.
 fn Meter.maybe_neared(self) -> Limits {
-  Limits { memory, files, .. } = @starting_limits else return Limits {}
+  Limits { memory, files, cpu } = @starting_limits else return Limits {}
   Limits {
     memory: @if_estimate_nears(:memory, @peak_memory(memory), memory),
     files: @if_estimate_nears(:files, @peak_files(files), files),
+    cpu: @if_time_nears(cpu),
   }
+}
+
+// Nearness already allows for a short wait between looks, so this is for a longer one.
+fn Meter.if_time_nears(self, limit: Limit?) -> Limit? {
+  most = min(min(@seen.cpu + @unseen_time, @family_time), try limit)
+  if most > @seen.cpu + nearness.unseen(:cpu) { if_near(:cpu, most, limit) } else { none }
 }
 
 fn Meter.if_estimate_nears(self, resource: Resource, peak: Int, limit: Limit?) -> Limit? {
@@ -177,7 +190,9 @@ fn Meter.limits_hit(self, ending: Ending) -> Limits {
 }
 
 fn Meter.was_measured(self) -> Bool {
-  may_hide_a_kill = @has_helpers and @maybe_neared() != Limits {}
+  // All of the main process's time is seen, so any more was a helper's.
+  neared = @maybe_neared()
+  may_hide_a_kill = neared.cpu is not none or (@has_helpers and neared != Limits {})
   @sightings >= min_sightings and not @has_gap and not may_hide_a_kill
 }
 

@@ -93,6 +93,21 @@ test "a solver whose descriptors may have run out between snapshots isn't eviden
   expect watched(helper: Snapshot { ..burst, table_size: 128 }).outcome(:exited(0)) == :succeeded
 }
 
+// A job that was seen to use 5 of its 10 seconds.
+fn out_of_sight(unseen: Size, family: Size) -> Meter {
+  var meter = watched(helper: process(cpu: 5000))
+  meter.add_unseen_time(unseen)
+  meter.add_family_time(family)
+  meter
+}
+
+test "a long wait between snapshots only matters if a solver's time could have run out in it" {
+  expect out_of_sight(5000, 10_000).outcome(:exited(0)) == :unmeasured
+  expect out_of_sight(5000, 10_000).outcome(:exited(152)) == :at_limit([:cpu])
+  expect out_of_sight(3000, 99_000).outcome(:exited(0)) == :succeeded
+  expect out_of_sight(99_000, 8000).outcome(:exited(0)) == :succeeded
+}
+
 test "a failure is put down to a limit only if it came near one" {
   expect watched(process(memory: 899)).outcome(:exited(1)) == :failed(1)
   expect watched(process(memory: 899)).outcome(:killed(11)) == :killed(11)

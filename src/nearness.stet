@@ -8,7 +8,7 @@ const near_percent = 90
 
 // How much more a process may have used than it was seen to. On a crowded machine, it may be killed
 // this many milliseconds of processor time after the last look.
-table unseen(resource: Resource) -> Int {
+pub table unseen(resource: Resource) -> Int {
   :cpu              => 250
   :memory or :files => 0
 }
