@@ -132,6 +132,12 @@ test "a script's clean exit doesn't hide a helper that hit a limit, even one of 
   expect watched(helper: helper).run().limits == Limits { ..limits, memory: 200 }
 }
 
+test "a step that nears a low limit of its own doesn't hide the solver's" {
+  var meter = watched(helper: Snapshot { ..process(memory: 195), limits: Limits { memory: 200 } })
+  meter.add_helper(process(memory: 920))
+  expect meter.run(:exited(1)).limits == limits
+}
+
 test "one high descriptor isn't a shortage" {
   shell = Snapshot { ..process(files: 256), open_files: 4 }
   expect watched(shell).outcome(:exited(1)) == :failed(1)
