@@ -138,6 +138,24 @@ test "a step that nears a low limit of its own doesn't hide the solver's" {
   expect meter.run(:exited(1)).limits == limits
 }
 
+type Step = (Limit, Bool)
+
+test "a run needs more than every limit that it hit" (resource: Resource, steps: List<Step>) {
+  var meter = Meter.new()
+  meter.add_main(Snapshot {})
+  for (limit, is_main) in steps {
+    full = Snapshot {
+      ..process(limit, limit, limit),
+      limits: Limits { memory: limit, files: limit, cpu: limit },
+    }
+
+    if is_main { meter.add_main(full) } else { meter.add_helper(full) }
+  }
+
+  demand = meter.run(:exited(1)).demand().get(resource)
+  expect steps.all(((limit, _)) => demand > limit)
+}
+
 test "one high descriptor isn't a shortage" {
   shell = Snapshot { ..process(files: 256), open_files: 4 }
   expect watched(shell).outcome(:exited(1)) == :failed(1)
