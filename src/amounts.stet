@@ -87,6 +87,19 @@ pub fn Limits.or_else(self, fallback: Limits) -> Limits {
   }
 }
 
+// For limits that were hit, where none means that there was no such limit.
+pub fn Limits.highest(self, other: Limits) -> Limits {
+  Limits {
+    memory: higher(@memory, other.memory),
+    files: higher(@files, other.files),
+    cpu: higher(@cpu, other.cpu),
+  }
+}
+
+fn higher(first: Limit?, second: Limit?) -> Limit? {
+  if first is some(one) and second is some(other) { max(one, other) } else { first else second }
+}
+
 // Shows an amount to a person. It rounds up, so that a peak never looks smaller than it was.
 pub fn Resource.show(self, amount: Amount) -> Text {
   match self {

@@ -35,7 +35,7 @@ pub type Meter {
   family_time: Size = 0,
   // The limit on processor time, if the main process went past it.
   overrun: Limit? = none,
-  // The limits that were neared. A process may have set its own.
+  // The highest limits that were neared. A process may have set its own.
   neared_by_main: Limits = Limits {},
   neared_by_helpers: Limits = Limits {},
   has_helpers: Bool = false,
@@ -72,8 +72,10 @@ pub fn Meter.add_main(edit self, process: Snapshot) {
 
   if @starting_limits is none { @starting_limits = process.limits }
   if process.is_running { @sightings += 1 }
-  @neared_by_main = @neared_by_main.or_else(@neared_by(process))
-  @overrun = @overrun else overrun(process, @neared_by_main.cpu else @starting_limits?.cpu)
+  neared = @neared_by(process)
+  time_limit = @neared_by_main.cpu else neared.cpu else @starting_limits?.cpu
+  @overrun = @overrun else overrun(process, time_limit)
+  @neared_by_main = @neared_by_main.highest(neared)
   @add(process)
 }
 
@@ -88,7 +90,7 @@ pub fn Meter.add_helper(edit self, process: Snapshot) {
   claim if is_near_its_limits(process) { @is_in_doubt() }
 
   @has_helpers = true
-  @neared_by_helpers = @neared_by_helpers.or_else(@neared_by(process))
+  @neared_by_helpers = @neared_by_helpers.highest(@neared_by(process))
   @add(process)
 }
 
@@ -181,12 +183,12 @@ fn Meter.if_estimate_nears(self, resource: Resource, peak: Int, limit: Limit?) -
 fn Meter.limits_hit(self, ending: Ending) -> Limits {
   // The kernel doesn't say which process grew, so it may have been any helper.
   late = Limits { memory: @neared_late() }
-  by_helpers = if @has_helpers { @neared_by_helpers.or_else(late) } else { @neared_by_helpers }
+  by_helpers = if @has_helpers { @neared_by_helpers.highest(late) } else { @neared_by_helpers }
 
   // A program may catch SIGXCPU and exit cleanly, and a script may outlive the program it ran.
-  hit = Limits { cpu: @overrun }.or_else(by_helpers)
+  hit = Limits { cpu: @overrun }.highest(by_helpers)
   if ending == :exited(0) { return hit }
-  @neared_by_main.or_else(hit).or_else(late).or_else(@maybe_neared())
+  @neared_by_main.highest(hit).highest(late).highest(@maybe_neared())
 }
 
 fn Meter.was_measured(self) -> Bool {
