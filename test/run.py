@@ -104,6 +104,13 @@ def test_inherited_limits_are_kept_and_cannot_be_exceeded():
     assert b"hard limit on files" in done.stderr, done
 
 
+def test_a_job_that_lifts_its_limit_on_time_has_not_hit_it():
+    inherit = lambda: resource.setrlimit(resource.RLIMIT_CPU, (1, 100))
+    solver = python("while time.process_time() < 1.2: pass")
+    for start in ['"$@"; true', 'exec "$@"']:
+        run(shell(f"set -e; sleep 0.2; ulimit -St 100; {start}", solver), preexec_fn=inherit)
+
+
 def test_running_out_of_each_resource():
     spin = python("while True: pass")
     run(spin, "--cpu", "1s", code=128 + 24, outcome={"at_limit": ["cpu"]})
