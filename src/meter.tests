@@ -126,6 +126,20 @@ test "a clean exit after SIGXCPU isn't a success, even if /proc shows time left"
   expect watched(last).run().limits == limits
 }
 
+type Seconds = Int where 0 <= it <= 1000
+
+test "a process that has lifted its limit on time is judged by the new one" (
+  used: Seconds,
+  is_unlimited: Bool,
+  is_main: Bool,
+) {
+  cpu: Limit? = if is_unlimited { none } else { (2 * used + 16) * 1000 }
+  lifted = Snapshot { ..process(cpu: used * 1000), limits: Limits { ..limits, cpu } }
+  meter = if is_main { watched(lifted) } else { watched(helper: lifted) }
+  expect meter.outcome(:exited(0)) == :succeeded
+  expect meter.outcome(:exited(1)) == :failed(1)
+}
+
 test "a script's clean exit doesn't hide a helper that hit a limit, even one of its own" {
   helper = Snapshot { ..process(memory: 195), limits: Limits { memory: 200 } }
   expect watched(helper: helper).run().outcome == :at_limit([:memory])
