@@ -18,7 +18,7 @@
 
 ## Other rules
 - A run that doesn't exit with 0 has hit each limit that any of its processes came within 10% of. For processor time, it's given a further quarter of a second. For descriptors, it's the count of open ones that matters.
-- A run that exits with 0 has still hit a limit if a helper process came that near, since a helper's ending can't be seen, or if the main process went past its processor time.
+- A run that exits with 0 has still hit a limit if a helper process came that near, since a helper's ending can't be seen, or if the main process went past its processor time. A process that has lifted its limit on time by more than 5 s, before nearing it, is judged by the new one.
 - If a job's processes hit different limits on one resource, the highest is recorded.
 - A job gets SIGXCPU at its limit on processor time, and SIGKILL after 5 more seconds of it. The other two limits are hard. A limit above an inherited hard limit is lowered to that, with a warning.
 - SIGTERM, SIGINT, SIGHUP, SIGQUIT, SIGUSR1, SIGUSR2, SIGXCPU, SIGIO, SIGPWR, and the timers' and real-time signals are passed to the job's main process, and the run is then recorded as interrupted, however it exits. One that's sent to the whole process group, as Ctrl-C is, isn't passed on, unless the job has left the group. To tell, the wrapper keeps an idle `sleep` beside the job, and holds each signal for 20 ms. A signal that's sent to the wrapper and the job by name, as by `pkill -f`, or in the job's first few milliseconds, may still arrive twice.

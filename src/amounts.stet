@@ -15,6 +15,9 @@ pub const ms_per_second = 1000
 // A process's table of descriptors starts at this size, and doubles as needed.
 pub const smallest_table = 64
 
+// How long a job has to save its work between SIGXCPU and SIGKILL, in seconds of processor time.
+pub const cpu_grace = 5
+
 // The most that a run can use: a pebibyte, or 35,000 years. It leaves room to add any margin.
 pub const max_usage = 1 << 50
 

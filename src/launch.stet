@@ -2,11 +2,8 @@
 import exec
 import system
 import unix
-import ./amounts { Limit, Limits, Resource, ms_per_second }
+import ./amounts { Limit, Limits, Resource, cpu_grace, ms_per_second }
 import ./procfs
-
-// How long a job has to save its work between SIGXCPU and SIGKILL, in seconds of processor time.
-const cpu_grace = 5
 
 // Stet gives these their default action in every child. systemd ignores SIGPIPE in its services.
 const reset_signals: List<unix.SignalKind> = [:pipe, :xfsz]

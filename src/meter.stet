@@ -73,7 +73,7 @@ pub fn Meter.add_main(edit self, process: Snapshot) {
   if @starting_limits is none { @starting_limits = process.limits }
   if process.is_running { @sightings += 1 }
   neared = @neared_by(process)
-  time_limit = @neared_by_main.cpu else neared.cpu else @starting_limits?.cpu
+  time_limit = @neared_by_main.cpu else neared.cpu else @job_time_limit(process)
   @overrun = @overrun else overrun(process, time_limit)
   @neared_by_main = @neared_by_main.highest(neared)
   @add(process)
@@ -127,6 +127,14 @@ fn overrun(process: Snapshot, earlier_limit: Limit?) -> Limit? {
   if was_raised or process.usage.cpu > limit { limit } else { none }
 }
 
+// The limit on time that the job started with, unless this process has lifted it. A rise of a few
+// seconds may be the kernel's.
+fn Meter.job_time_limit(self, process: Snapshot) -> Limit? {
+  limit = try @starting_limits?.cpu
+  rise = (try process.limits.cpu) - limit
+  if rise <= amounts.cpu_grace * amounts.ms_per_second { limit } else { none }
+}
+
 fn Meter.neared_by(self, process: Snapshot) -> Limits {
   // A process that runs in a class is suspected exactly when it doesn't stay clear of that class.
   claim if process.limits is Limits { memory: some(memory), files: some(files), cpu: some(cpu) }
@@ -142,7 +150,7 @@ fn Meter.neared_by(self, process: Snapshot) -> Limits {
     memory: if_near(:memory, process.usage.memory, process.limits.memory),
     // A shell keeps its script at the highest number allowed, so only the count shows a shortage.
     files: if_near(:files, process.open_files, process.limits.files),
-    cpu: if_near(:cpu, time, @starting_limits?.cpu) else if_near(:cpu, time, process.limits.cpu),
+    cpu: if_near(:cpu, time, @job_time_limit(process)) else if_near(:cpu, time, process.limits.cpu),
   }
 }
 
