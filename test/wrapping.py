@@ -157,6 +157,25 @@ def test_signals_reach_the_job_and_a_clean_exit_is_then_no_success():
         assert (wrapper.wait(20), history()[-1]["outcome"]) == (0, "interrupted"), number
 
 
+def test_a_signal_that_cuts_the_last_helper_short_makes_the_run_no_success():
+    # The helper only speaks once the main process has exited, and the witness is gone.
+    job = python("""
+time.sleep(0.2)
+main = os.getpid()
+if os.fork(): os._exit(0)
+while os.getppid() == main or len(open("/proc/{0}/task/{0}/children".format(os.getppid())).read().split()) > 2:
+    time.sleep(0.001)
+os.write(1, b"!")
+time.sleep(30)
+""")
+    for number in PASSED:
+        options = dict(stdout=subprocess.PIPE, start_new_session=True, preexec_fn=ignoring([]))
+        wrapper = subprocess.Popen([*WRAPPER, *job], **options)
+        wrapper.stdout.read(1)
+        os.killpg(wrapper.pid, number)
+        assert (wrapper.wait(20), history()[-1]["outcome"]) == (0, "interrupted"), (number, history()[-1])
+
+
 def witness_of(wrapper):
     """Waits for the idle process by which the wrapper knows a signal to its group, and returns its ID."""
     for _ in range(2000):
