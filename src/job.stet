@@ -148,6 +148,9 @@ pub fn run(
   limits: Limits,
   signals: sockets.SignalQueue,
 ) -> Finished {
+  // Any look may find a process gone because of a signal, so signals are read after the last one.
+  claim after Watcher.sample(_) returned _ { sockets.SignalQueue.next called }
+
   // A helper whose parent exits then stays below this process, where it's still sampled.
   if Exec.adopt_orphans() is :failed(reason) { fail error.other("can't watch a job: {reason}") }
   me = procfs.snapshot(Process.pid()) else fail error.other("can't watch a job without /proc")
