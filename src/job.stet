@@ -169,6 +169,7 @@ pub fn run(
   watcher.watch(child, signals, me.limits.cpu)
   watcher.witness.dismiss()
   watcher.watch_leftovers()
+  if signals.next(wait: 0s) is not none { watcher.meter.note_interruption() }
   watcher.reap_orphans()
 
   ending: Ending = match watcher.reap(child) {
