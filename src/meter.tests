@@ -185,6 +185,13 @@ test "a run that was too brief, partly hidden or interrupted isn't a success" {
   expect stopped.outcome(:exited(0)) == :interrupted
 }
 
+test "a job that's warned by a signal, and goes on until its time runs out, has hit its limit" {
+  var meter = watched()
+  meter.note_interruption()
+  meter.add_main(Snapshot { ..process(cpu: 10_010), limits: Limits { ..limits, cpu: 11_000 } })
+  expect meter.outcome(:killed(24)) == :at_limit([:cpu])
+}
+
 test "a helper that vanishes just short of a small limit on time has hit it" {
   helper = Snapshot { ..process(cpu: 880), limits: Limits { cpu: 1000 } }
   expect watched(helper: helper).outcome(:exited(0)) == :at_limit([:cpu])
