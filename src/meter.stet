@@ -209,7 +209,7 @@ fn Meter.was_measured(self) -> Bool {
 fn Meter.outcome(self, ending: Ending) -> Outcome {
   claim if result is :succeeded { ending == :exited(0) and not @is_in_doubt() }
 
-  if @was_interrupted { return :interrupted }
+  if @was_interrupted and @overrun is none { return :interrupted }
 
   hit = @limits_hit(ending)
   resources = Resource.all.filter(resource => hit.get(resource) is not none)
