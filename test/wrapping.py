@@ -81,6 +81,19 @@ def test_a_job_that_ignores_sigpipe_is_limited_and_recorded_as_usual():
     assert history() == before
 
 
+def test_a_script_that_names_no_interpreter_runs_as_it_does_from_a_shell():
+    with open("solve", "w") as script:
+        script.write('echo "$1"; ulimit -n; sleep 0.3\n')
+    os.chmod("solve", 0o755)
+    for numbers in [[], [signal.SIGPIPE]]:
+        _, done = run(["./solve", "a b"], "--files", "200", preexec_fn=ignoring(numbers))
+        assert done.stdout == b"a b\n200\n", done
+
+    before = history()
+    assert subprocess.run([*WRAPPER, ""], capture_output=True).returncode == 126
+    assert history() == before
+
+
 def test_the_two_things_that_a_job_is_known_not_to_inherit_about_signals():
     # This falls short of rule 6, as NOTES.md explains. If it fails because they now get through, take that out.
     def prepare():
