@@ -23,7 +23,8 @@
 - A job gets SIGXCPU at its limit on processor time, and SIGKILL after 5 more seconds of it. The other two limits are hard. A limit above an inherited hard limit is lowered to that, with a warning.
 - SIGTERM, SIGINT, SIGHUP, SIGQUIT, SIGUSR1, SIGUSR2, SIGXCPU, SIGIO, SIGPWR, and the timers' and real-time signals are passed to the job's main process, and the run is then recorded as interrupted, however it exits, unless that process went past its processor time. One that's sent to the whole process group, as Ctrl-C is, isn't passed on, unless the job has left the group. To tell, the wrapper keeps an idle `sleep` beside the job, and holds each signal for 20 ms. A signal that's sent to the wrapper and the job by name, as by `pkill -f`, or in the job's first few milliseconds, may still arrive twice.
 - No other signal is passed on, so to suspend a job, signal its group. Under nohup, SIGHUP isn't passed on either.
-- A job ignores the signals that the wrapper was started ignoring. For SIGPIPE and SIGXFSZ, it's started through /usr/bin/env, whose own few megabytes may count toward its peak, and which gives a script with no #! line to sh. If that isn't GNU's, from 8.31 on, the job doesn't ignore those two, and the wrapper says so.
+- A job ignores the signals that the wrapper was started ignoring. For SIGPIPE and SIGXFSZ, it's started through /usr/bin/env, whose own few megabytes may count toward its peak. If that isn't GNU's, from 8.31 on, the job doesn't ignore those two, and the wrapper says so.
+- An executable file that the kernel can't run, such as a script with no #! line, is started through /usr/bin/env too, which gives it to sh.
 - A job that's killed by a signal gives 128 plus its number, but SIGINT ends the wrapper by SIGINT too. If the wrapper is killed with SIGKILL, so is the job's main process, and nothing is recorded.
 - A run that exits with 0 is "not measured", and isn't evidence, if it was seen fewer than five times (about 5 ms), if one of its processes couldn't be read, or if a helper was still running a second after it ended. That helper is left to run. It's also not measured if the wrapper has used half of an inherited limit on processor time, since it then stops looking, to stay alive.
 - If the kernel shows that a mebibyte or more was filled after the last look, that's added to the peak of address space, up to the limit. It errs high if that space was already reserved. If what's resident then comes within 10% of the limit, that counts as a helper's doing, if the job had any.

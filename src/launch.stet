@@ -56,11 +56,18 @@ fn command_for(program: Setting, arguments: [Text]) -> Command {
     return direct
   }
 
+  through_env([option], program, arguments)
+}
+
+fn through_env(options: [Text], program: Setting, arguments: [Text]) -> Command {
   // Once env has started, a missing program would look like a run that failed.
-  exec.check_exists(direct) catch reason { fail NotStarted.failed(reason) }
+  exec.check_exists(exec.any_program(program, arguments)) catch reason {
+    fail NotStarted.failed(reason)
+  }
 
   // env would take such a name for a variable. This nice changes nothing, and runs any name.
-  var words: List<Text> = [option, "--"]
+  var words: List<Text> = copy options
+  words.push("--")
   if program.has('=') { words.append(["/usr/bin/nice", "-n", "0", "--"]) }
   words.push(copy Str(program))
   words.extend(arguments)
@@ -77,7 +84,14 @@ pub fn start(program: Setting, arguments: [Text], limits: Limits) -> exec.Child 
     limits: Resource.all.filter_map(resource => kernel_limit(resource, try limits.get(resource))),
   }
 
-  match exec.start(command_for(program, arguments), options) {
+  var attempt = exec.start(command_for(program, arguments), options)
+
+  // Like a shell, env gives a script with no #! line to sh.
+  if attempt is :not_runnable {
+    attempt = exec.start(through_env([], program, arguments), options)
+  }
+
+  match take attempt {
     :started(child) => child
     :not_runnable => fail NotStarted.not_runnable
     :failed(reason) => fail NotStarted.failed(reason)
