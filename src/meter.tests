@@ -196,3 +196,10 @@ test "a helper that vanishes just short of a small limit on time has hit it" {
   helper = Snapshot { ..process(cpu: 880), limits: Limits { cpu: 1000 } }
   expect watched(helper: helper).outcome(:exited(0)) == :at_limit([:cpu])
 }
+
+test "a script that reports its solver's SIGXCPU has hit its limit, even if /proc shows time left" {
+  meter = watched(helper: process(cpu: 8500))
+  expect meter.outcome(:exited(152)) == :at_limit([:cpu])
+  expect meter.outcome(:exited(1)) == :failed(1)
+  expect watched(helper: process(cpu: 4999)).outcome(:exited(152)) == :failed(152)
+}
