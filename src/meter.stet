@@ -272,8 +272,14 @@ pub fn Meter.finish(self, kind: Kind, started: Moment, ending: Ending) -> Run {
     result.outcome is :unmeasured | :interrupted | :at_limit(_)
   }
 
-  // Whatever else happened, a run that's known to have run out of time is known to need more.
+  // A run that's known to have run out of time is known to need more.
   claim if @overrun is some(limit) { result.demand().cpu > limit }
+  claim if ending is :exited(152) | :killed(24)
+      and not @was_interrupted
+      and @starting_limits?.cpu is some(limit)
+      and @seen.cpu * 2 >= limit {
+    result.demand().cpu > limit
+  }
 
   // Without the limit that it hit, a run couldn't raise its kind's need or fail a replay.
   claim if result.outcome is :at_limit(resources) {
