@@ -17,7 +17,7 @@
 7. No recorded run is lost, even when jobs end together or the machine crashes.
 
 ## Other rules
-- A run that doesn't exit with 0 has hit each limit that any of its processes came within 10% of. For processor time, it's given a further quarter of a second. For descriptors, it's the count of open ones that matters.
+- A run that doesn't exit with 0 has hit each limit that any of its processes came within 10% of. For processor time, it's given a further quarter of a second, and half of the limit is enough if it ends by SIGXCPU or exits with 152. For descriptors, it's the count of open ones that matters.
 - A run that exits with 0 has still hit a limit if a helper process came that near, since a helper's ending can't be seen, or if the main process went past its processor time. A process that has lifted its limit on time by more than 5 s, before nearing it, is judged by the new one.
 - If a job's processes hit different limits on one resource, the highest is recorded.
 - A job gets SIGXCPU at its limit on processor time, and SIGKILL after 5 more seconds of it. The other two limits are hard. A limit above an inherited hard limit is lowered to that, with a warning.

@@ -50,7 +50,7 @@ For any looks at a job, once they've been read from /proc:
 - A run is only a success if it exited with 0, and no helper was seen near a limit. Once it's been noted as interrupted, partly unseen or past its time, nothing later makes it one. Noticing those three is only tested.
 - A run that exited with 0 with none of those doubts is a success, if it was seen five times, its resident memory stayed clear of the limit, and no estimate puts a helper near a limit.
 - If an estimate raises a peak to within 10% of its limit, the run isn't recorded as an ordinary failure, nor as a success if it had helpers. It's neither of those if the waits between looks and the kernel's total leave room for a helper to have used up its time unseen. Measuring those two is only tested.
-- A run that hit a limit is recorded with a limit on that resource. One that was noted as past its time is recorded as needing more, even if it was interrupted.
+- A run that hit a limit is recorded with a limit on that resource. One that was noted as past its time is recorded as needing more, even if it was interrupted. So is one that wasn't interrupted, and ends by SIGXCPU or with 152 after half of its time.
 
 For `run`:
 - It tries to start the job once, unless it fails first, and never twice.

@@ -1,4 +1,5 @@
 // Turns the snapshots of a job's processes into its peaks and its outcome.
+import unix
 import ./amounts { Amounts, Limit, Limits, Resource, Usage, max_usage, mebibyte, smallest_table }
 import ./nearness { if_near, stays_clear }
 import ./procfs { Snapshot }
@@ -188,13 +189,22 @@ fn Meter.if_estimate_nears(self, resource: Resource, peak: Int, limit: Limit?) -
   if @seen.get(resource) < peak <= (try limit) { if_near(resource, peak, limit) } else { none }
 }
 
+// Returns the limit on time, if the job ended as a shell does when its program gets SIGXCPU. As in
+// `overrun`, that counts once half of the time is seen to be used.
+fn Meter.reported_overrun(self, ending: Ending) -> Limit? {
+  limit = try @starting_limits?.cpu
+  is_reported = ending.exit_code() == unix.SignalKind.xcpu.exit_code()
+  if is_reported and @seen.cpu >= limit / 2 { limit } else { none }
+}
+
 fn Meter.limits_hit(self, ending: Ending) -> Limits {
   // The kernel doesn't say which process grew, so it may have been any helper.
   late = Limits { memory: @neared_late() }
   by_helpers = if @has_helpers { @neared_by_helpers.highest(late) } else { @neared_by_helpers }
 
   // A program may catch SIGXCPU and exit cleanly, and a script may outlive the program it ran.
-  hit = Limits { cpu: @overrun }.highest(by_helpers)
+  reported = Limits { cpu: @reported_overrun(ending) }
+  hit = Limits { cpu: @overrun }.highest(reported).highest(by_helpers)
   if ending == :exited(0) { return hit }
   @neared_by_main.highest(hit).highest(late).highest(@maybe_neared())
 }
