@@ -1,11 +1,15 @@
 # Notes
 
 ## Open questions
+- **Is it acceptable that rules 1 and 2 only hold for what /proc shows?** A solver that reserves 1G in its last few milliseconds is recorded at 12M, and then fails every time in its class, while a replay shows no failures. And a script that ignores its solver's death is still recorded as a success if the solver was refused one large allocation, ran out of descriptors after the last look, or was killed while /proc showed over a tenth of its time left, as happens on a crowded machine. The alternative is to trace the job, which shows each process's last peak and its ending. That takes code in C, and gets in the way of debuggers and set-uid programs.
 - **Is it acceptable that rule 6 isn't met in full?** A job starts with no signals blocked, with SIGCHLD not ignored, with no ambient capabilities, and with /dev/null for a standard stream that was closed, whatever the wrapper was started with. Stet's runtime changes these before `main` or as it starts a child. Getting the blocked signals back would take a launcher in C, or passing every run and its environment through a shell, so it's been left. To start a job with a signal blocked, put `env --block-signal=USR2` in front of it, inside the wrapper.
 - **What is a job's "existing limit"?** Taken to be whatever its `run` line asks for, or else what it inherits. Limits are Linux's resource limits, which bind each process and not a whole job, so a peak is that of the job's hungriest process.
 - **What does a run killed at a limit count as, if not as evidence?** Ignoring it would leave a job that has outgrown its limit stuck there, since only its small runs succeed. So it counts as a run that needed more than that limit, and can only raise a job's need. It counts against a class that has no room for it, and is left out for one that has. So at 95%, one runaway for every 19 successes doesn't size a job.
 - **How is a run known to have died at a limit?** Linux only says so for processor time. The rest is inferred from how near the run came. One large allocation that's refused far below the limit looks like any other failure: it's never evidence, but it doesn't raise the need either. If a script ignores such a failure and exits with 0, it's taken at its word, since /proc shows nothing else.
 - **Did a script that exits with 0 succeed, if its solver came within 10% of a limit?** The solver's own ending can't be seen, so rule 2 decides: it's recorded as having hit the limit, even if it really finished, and a replay lists it. A class leaves room so that this can't happen to a run that's no larger than those it covers. It can to one that has grown, by 8% at the default margin, or by almost any amount at a margin below 12%. That errs toward a larger class.
+- **Should a limit that a helper sets for itself count?** It does, so that `ulimit` in a script can't hide a kill. But a helper that sandboxes itself with a limit of 0 descriptors then makes every run a hit, and its kind never gets a class. The alternative is to count only the job's own limits.
+- **Should a class be a hard limit?** It is, so a script that raises its own with `ulimit -n 4096` is refused in a smaller class, which a replay can't foresee. The alternative is a soft limit, which any job can lift.
+- **Will people edit the menu or the history by hand?** Taken not to. A peak or a class's limit that's left out is read as 0. Refusing that would be a change to the saved format.
 
 ## Rules that must always hold
 1. My job's class covers the requested share of its successful runs, in all three resources at once, with the stated margin on top.
@@ -25,8 +29,8 @@
 - No other signal is passed on, so to suspend a job, signal its group. Under nohup, SIGHUP isn't passed on either.
 - A job ignores the signals that the wrapper was started ignoring. For SIGPIPE and SIGXFSZ, it's started through /usr/bin/env, whose own few megabytes may count toward its peak. If that isn't GNU's, from 8.31 on, the job doesn't ignore those two, and the wrapper says so.
 - An executable file that the kernel can't run, such as a script with no #! line, is started through /usr/bin/env too, which gives it to sh.
-- A job that's killed by a signal gives 128 plus its number, but SIGINT ends the wrapper by SIGINT too. If the wrapper is killed with SIGKILL, so is the job's main process, and nothing is recorded.
-- A run that exits with 0 is "not measured", and isn't evidence, if it was seen fewer than five times (about 5 ms), if one of its processes couldn't be read, or if a helper was still running a second after it ended. That helper is left to run. It's also not measured if the wrapper has used half of an inherited limit on processor time, since it then stops looking, to stay alive.
+- A job that's killed by a signal gives 128 plus its number, but SIGINT ends the wrapper by SIGINT too. If the wrapper is killed with SIGKILL or SIGABRT, so is the job's main process, and nothing is recorded.
+- A run that exits with 0 is "not measured", and isn't evidence, if it was seen fewer than five times (about 5 ms), if one of its processes couldn't be read, or if a helper was still running a second after it ended. That helper is left to run, and a signal to the wrapper in that second makes the run interrupted. It's also not measured if the wrapper has used half of an inherited limit on processor time, since it then stops looking, to stay alive.
 - If the kernel shows that a mebibyte or more was filled after the last look, that's added to the peak of address space, up to the limit. It errs high if that space was already reserved. If what's resident then comes within 10% of the limit, that counts as a helper's doing, if the job had any.
 - The peak of descriptors is one more than the highest number open, since that's what the limit binds, and includes inherited ones. If the kernel's table shows a burst that no look saw, it's the table's size.
 - If either of those two estimates comes within 10% of the limit, a run that doesn't exit with 0 has hit it, and one that does is not measured if it had helpers.
@@ -35,5 +39,6 @@
 - A class also keeps the runs that it covers from counting as near a limit, by the first rule above. So a margin below 12% gives just over 11%, and a job of a few seconds may get one more second.
 - Waste counts the three resources equally, and weighs each kind by its number of runs. The whole history counts, however old.
 - If a run can't be recorded once it has ended, the wrapper says so and keeps the job's exit code.
+- The default history can't be a link that leads out of its folder. Name a shared one with RIGHTSIZE_HISTORY. While another program has the history locked, a job waits to start, and to be recorded.
 - A damaged line of history is skipped with a warning, which doesn't change the exit code.
 - A job doesn't get environment variables whose names begin with STET_.

@@ -32,6 +32,7 @@ The history has a line of JSON for each run. It's in the file that `--history` o
 - Limits bind each process, so a peak is that of the job's hungriest process, and not a total.
 - It looks at the job every 1 to 20 ms, or less often if the job has hundreds of processes. The kernel remembers a process's peak address space between looks, but not once it has exited. Memory that's filled after the last look is estimated from the job's peak of resident memory. That misses space that's reserved then and never filled, and growth in a process that has less resident than another of the job's had. Descriptors that are opened after the last look are missed too. A job that ends like that needs a larger `--margin`.
 - Linux doesn't report a refused allocation. One that's refused far below the limit is recorded as an ordinary failure, and if a script then ignores the failure and exits with 0, as a success. Begin job scripts with `set -e`.
+- On a crowded machine, the kernel can kill a process when /proc shows only 80% of its time used, which takes up the whole default margin. If a script ignores that and exits with 0, it may be recorded as a success too.
 - A script's solver that comes within 10% of a limit is recorded as having hit it, even if it finished. A class leaves at least that much room above the runs that it covers, so a margin below 12% gives just over 11%.
 - A wrapped job starts with no signals blocked. NOTES.md has that and the few other things that it doesn't inherit. To keep SIGPIPE and SIGXFSZ ignored, the wrapper needs GNU env 8.31 or later.
 
@@ -53,13 +54,14 @@ For any looks at a job, once they've been read from /proc:
 - A run that hit a limit is recorded with a limit on that resource. One that was noted as past its time is recorded as needing more, even if it was interrupted. So is one that wasn't interrupted, and ends by SIGXCPU or with 152 after half of its time.
 
 For `run`:
-- It tries to start the job once, unless it fails first, and never twice.
-- The limits that it asks for are those of the kind's class on the menu that it read, or the existing ones if there's no class. Turning the options into limits, and having the kernel apply them, are only tested.
-- Once a job has been watched to its end, its run is handed to the history. `run` then returns the code for the job's ending, even if recording fails. That the code is the one a shell would give is only tested.
+- It asks for the job to be launched once, unless it fails first, and never twice. That a launch starts it once is only tested.
+- It reads its signals again after its last look at the job.
+- The limits that it asks for are those of the kind's class on the menu that it read, or the existing ones if there's no class. Reading the menu that was named, turning the options into limits, and having the kernel apply them, are only tested.
+- Once a job has been watched to its end, its run is handed to the history. `run` then returns the code for the job's ending, even if recording fails. That it's the history that was named, and the code that a shell would give, is only tested.
 
 ## What's only tested
 - Measuring a job, telling whether it hit a limit, and applying limits. test/run.py tries these on real processes, including ones that grow just before they exit, and runs scripts in the classes that were planned for them.
 - That wrapping doesn't change a job. test/wrapping.py compares what a wrapped and a bare job inherit, and counts the signals that arrive when they're sent to the wrapper or to its group. An unreadable process and an older env are only tried against fakes.
 - That the waste is small. A kind's need is compared with an exhaustive search. The classes come from a local search, which on 200 small random cases allots 0.4% more than the best menu on average, and 15% more at worst.
 - Reading and writing the history and the menu, with writers at the same time, failing disks and power cuts.
-- The command line, the waste figures and the printed tables. test/large.py checks a plan and a replay of 100,000 runs against the rules. A million runs of 10,000 kinds take about 2 s for each command.
+- The command line, the waste figures and the printed tables. test/large.py checks a plan and a replay of 100,000 runs against the rules. A million runs of 10,000 kinds take about 2 s for each command. Asking for hundreds of classes makes `plan` far slower.
