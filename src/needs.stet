@@ -114,14 +114,7 @@ fn enough_for_share(runs: [Run], policy: Policy) -> Amounts {
     >= runs.size * policy.share
 
   demands = runs.map(run => room_for(run, policy.margin))
-  limits = cover.cheapest(demands, (demands.size * policy.share).ceil_div(100))
-  proof count_in_step(
-    demands,
-    runs,
-    demand => demand.fits_in(limits),
-    run => room_for(run, policy.margin).fits_in(limits),
-  )
-  limits
+  cover.cheapest(demands, (demands.size * policy.share).ceil_div(100))
 }
 
 fn room_for(run: Run, margin: Margin) -> Amounts {
@@ -171,7 +164,6 @@ pub proof fn more_still_suits(runs: [Run], low: Amounts, high: Amounts, policy: 
     run => run.outcome is :succeeded and covers(run, high, policy.margin),
   )
   count_in_step(runs, runs, run => is_known_to_fit(run, low), run => is_known_to_fit(run, high))
-  count_in_step(runs, runs, run => is_evidence(run, high), run => is_evidence(run, low))
 }
 
 proof fn count_in_step<A: Exact, B: Exact>(xs: [A], ys: [B], f: fn(A) -> Bool, g: fn(B) -> Bool) {
