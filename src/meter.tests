@@ -192,6 +192,26 @@ test "a job that's warned by a signal, and goes on until its time runs out, has 
   expect meter.outcome(:killed(24)) == :at_limit([:cpu])
 }
 
+test "a warned script whose solver runs out of time has hit its limit" {
+  var meter = watched()
+  meter.note_interruption()
+  meter.add_helper(process(cpu: 9990))
+  expect meter.outcome(:exited(each(0, 152))) == :at_limit([:cpu])
+}
+
+test "a job that fails near a limit has hit it, even after a warning or by Ctrl-C" {
+  (last, resource) =
+    each((process(memory: 900), Resource.memory), (process(files: 231), Resource.files))
+  var meter = watched()
+  meter.note_interruption()
+  expect meter.outcome(:killed(2)) == :interrupted
+
+  meter.add_main(last)
+  expect meter.outcome(:exited(1)) == :at_limit([resource])
+  expect meter.outcome(:killed(2)) == :at_limit([resource])
+  expect meter.outcome(:exited(0)) == :interrupted
+}
+
 test "a helper that vanishes just short of a small limit on time has hit it" {
   helper = Snapshot { ..process(cpu: 880), limits: Limits { cpu: 1000 } }
   expect watched(helper: helper).outcome(:exited(0)) == :at_limit([:cpu])

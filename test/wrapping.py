@@ -10,7 +10,7 @@ import signal
 import subprocess
 import time
 
-from jobs import WRAPPER, history, python, run, run_tests, shell
+from jobs import WRAPPER, history, python, rightsize, run, run_tests, shell
 
 CATCHABLE = signal.valid_signals() - {signal.SIGKILL, signal.SIGSTOP}
 PASSED = [signal.SIGTERM, signal.SIGINT, signal.SIGHUP, signal.SIGQUIT, signal.SIGUSR1, signal.SIGUSR2]
@@ -168,6 +168,33 @@ def test_signals_reach_the_job_and_a_clean_exit_is_then_no_success():
         wrapper.stdout.read(1)
         wrapper.send_signal(number)
         assert (wrapper.wait(20), history()[-1]["outcome"]) == (0, "interrupted"), number
+
+
+def test_a_warning_does_not_hide_a_hit_from_a_plan_or_a_replay():
+    open("h", "w").close()
+    warned = 'trap "" USR1; sleep 0.2; kill -USR1 $PPID; sleep 0.2; '
+    script = shell(warned + 'sh -c "while :; do :; done"; exit $?', [])
+    _, done = run(script, "--cpu", "1s", code=152, outcome={"at_limit": ["cpu"]})
+    assert done.stderr.endswith(b"rightsize: job hit its limit on processor time\n"), done
+
+    grow = python("held = []\nwhile True: held.append(bytearray(1 << 20)); time.sleep(0.02)")
+    _, done = run(shell(warned + 'exec "$@"', grow), "--memory", "100M", code=1, outcome={"at_limit": ["memory"]})
+    assert done.stderr.endswith(b"rightsize: job hit its limit on address space\n"), done
+
+    _, done = run(shell(warned + "echo solved", []), "--memory", "1G", "--cpu", "1h", outcome="interrupted")
+    assert (done.stdout, done.stderr) == (b"solved\n", b""), done
+
+    assert b"job   keeps its limits          0            2           1\n" in rightsize("plan", "-o", "menu")
+    assert b"2 runs would have failed" in rightsize("replay", "menu")
+
+
+def test_a_job_that_any_signal_kills_near_a_limit_has_hit_it():
+    for number in PASSED:
+        solver = python(f"while os.dup(1) < 94: pass\ntime.sleep(0.2); os.kill(os.getppid(), {int(number)}); time.sleep(30)")
+        job = shell('ulimit -c 0; exec "$@"', solver)
+        code = -number if number == signal.SIGINT else 128 + number
+        _, done = run(job, "--files", "100", code=code, outcome={"at_limit": ["files"]}, preexec_fn=ignoring([]))
+        assert done.stderr == b"rightsize: job hit its limit on descriptors\n", done
 
 
 def test_a_signal_that_cuts_the_last_helper_short_makes_the_run_no_success():
