@@ -279,13 +279,13 @@ pub fn Meter.finish(self, kind: Kind, started: Moment, ending: Ending) -> Run {
   }
 
   claim if @may_have_run_out_of_time() {
-    result.outcome is :unmeasured | :interrupted | :at_limit(_)
+    result.outcome is :at_limit(_)
+      or (ending == :exited(0) and result.outcome is :unmeasured | :interrupted)
   }
 
   // A run that's known to have run out of time is known to need more.
   claim if @overrun is some(limit) { result.demand().cpu > limit }
   claim if ending is :exited(152) | :killed(24)
-      and not @was_interrupted
       and @starting_limits?.cpu is some(limit)
       and @seen.cpu * 2 >= limit {
     result.demand().cpu > limit
@@ -300,4 +300,21 @@ pub fn Meter.finish(self, kind: Kind, started: Moment, ending: Ending) -> Run {
   limits = @limits_hit(ending).or_else(@starting_limits else Limits {})
   peaks = Amounts { ..@seen, memory: @peak_memory(limits.memory), files: @peak_files(limits.files) }
   Run { kind, started, outcome: @outcome(ending), peaks, limits }
+}
+
+// Compares a run with and without a signal. It's only here for its claim.
+pub fn a_signal_hides_no_hit(meter: Meter, kind: Kind, started: Moment, ending: Ending) -> Bool {
+  claim result
+
+  var twin = Meter { ..meter, was_interrupted: false }
+  quiet = twin.finish(kind, started, ending)
+  twin.note_interruption()
+  signaled = twin.finish(kind, started, ending)
+
+  outcome: Outcome = if quiet.outcome is :at_limit(_) { quiet.outcome } else { :interrupted }
+  follows_the_rule = signaled == Run { ..quiet, outcome }
+
+  // The harm to avoid is a signal that lowers what a job is known to need, or vouches for a limit.
+  does_no_harm = signaled.demand() == quiet.demand() and signaled.outcome is not :succeeded
+  follows_the_rule and does_no_harm
 }
