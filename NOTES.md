@@ -19,18 +19,19 @@
 5. A replay names every past run that's known not to fit the menu.
 6. Wrapping a job doesn't change it: it keeps its arguments, streams, signals and exit code.
 7. No recorded run is lost, even when jobs end together or the machine crashes.
+8. A signal to the wrapper never hides that my run hit a limit, and never makes a run a success.
 
 ## Other rules
 - A run that doesn't exit with 0 has hit each limit that any of its processes came within 10% of. For processor time, it's given a further quarter of a second, and half of the limit is enough if it ends by SIGXCPU or exits with 152. For descriptors, it's the count of open ones that matters.
 - A run that exits with 0 has still hit a limit if a helper process came that near, since a helper's ending can't be seen, or if the main process went past its processor time. A process that has lifted its limit on time by more than 5 s, before nearing it, is judged by the new one.
 - If a job's processes hit different limits on one resource, the highest is recorded.
 - A job gets SIGXCPU at its limit on processor time, and SIGKILL after 5 more seconds of it. The other two limits are hard. A limit above an inherited hard limit is lowered to that, with a warning.
-- SIGTERM, SIGINT, SIGHUP, SIGQUIT, SIGUSR1, SIGUSR2, SIGXCPU, SIGIO, SIGPWR, and the timers' and real-time signals are passed to the job's main process, and the run is then recorded as interrupted, however it exits, unless that process went past its processor time. One that's sent to the whole process group, as Ctrl-C is, isn't passed on, unless the job has left the group. To tell, the wrapper keeps an idle `sleep` beside the job, and holds each signal for 20 ms. A signal that's sent to the wrapper and the job by name, as by `pkill -f`, or in the job's first few milliseconds, may still arrive twice.
+- SIGTERM, SIGINT, SIGHUP, SIGQUIT, SIGUSR1, SIGUSR2, SIGXCPU, SIGIO, SIGPWR, and the timers' and real-time signals are passed to the job's main process. One that's sent to the whole process group, as Ctrl-C is, isn't passed on, unless the job has left the group. To tell, the wrapper keeps an idle `sleep` beside the job, and holds each signal for 20 ms. A signal that's sent to the wrapper and the job by name, as by `pkill -f`, or in the job's first few milliseconds, may still arrive twice.
 - No other signal is passed on, so to suspend a job, signal its group. Under nohup, SIGHUP isn't passed on either.
 - A job ignores the signals that the wrapper was started ignoring. For SIGPIPE and SIGXFSZ, it's started through /usr/bin/env, whose own few megabytes may count toward its peak. If that isn't GNU's, from 8.31 on, the job doesn't ignore those two, and the wrapper says so.
 - An executable file that the kernel can't run, such as a script with no #! line, is started through /usr/bin/env too, which gives it to sh.
 - A job that's killed by a signal gives 128 plus its number, but SIGINT ends the wrapper by SIGINT too. If the wrapper is killed with SIGKILL or SIGABRT, so is the job's main process, and nothing is recorded.
-- A run that exits with 0 is "not measured", and isn't evidence, if it was seen fewer than five times (about 5 ms), if one of its processes couldn't be read, or if a helper was still running a second after it ended. That helper is left to run, and a signal to the wrapper in that second makes the run interrupted. It's also not measured if the wrapper has used half of an inherited limit on processor time, since it then stops looking, to stay alive.
+- A run that exits with 0 is "not measured", and isn't evidence, if it was seen fewer than five times (about 5 ms), if one of its processes couldn't be read, or if a helper was still running a second after it ended. That helper is left to run, and a signal to the wrapper in that second counts like an earlier one. It's also not measured if the wrapper has used half of an inherited limit on processor time, since it then stops looking, to stay alive.
 - If the kernel shows that a mebibyte or more was filled after the last look, that's added to the peak of address space, up to the limit. It errs high if that space was already reserved. If what's resident then comes within 10% of the limit, that counts as a helper's doing, if the job had any.
 - The peak of descriptors is one more than the highest number open, since that's what the limit binds, and includes inherited ones. If the kernel's table shows a burst that no look saw, it's the table's size.
 - If either of those two estimates comes within 10% of the limit, a run that doesn't exit with 0 has hit it, and one that does is not measured if it had helpers.

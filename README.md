@@ -26,6 +26,8 @@ Then add `--menu`. A kind that has a class runs under it, and any other keeps it
 
 The history has a line of JSON for each run. It's in the file that `--history` or RIGHTSIZE_HISTORY names, or else in ~/.local/state/rightsize/history.jsonl (or under XDG_STATE_HOME).
 
+A signal to the wrapper, such as a scheduler's warning or Ctrl-C, reaches the job. The run is still judged by its peaks and its ending, as if the wrapper had got no signal. If that makes it a hit, it's recorded and reported as one. Otherwise it's "interrupted", even if it exits with 0. So a job that's killed by Ctrl-C within 10% of a limit has hit it, like any other that fails there.
+
 `run` exits as its job does. If the job never started, it exits with 125 for a menu or history that it can't use, 126 for a program that can't be run, and 127 for one that's missing. The other commands exit with 1 if they fail. A wrong command line is 2.
 
 ## What it can miss
@@ -51,7 +53,8 @@ For any looks at a job, once they've been read from /proc:
 - A run is only a success if it exited with 0, and no helper was seen near a limit. Once it's been noted as interrupted, partly unseen or past its time, nothing later makes it one. Noticing those three is only tested.
 - A run that exited with 0 with none of those doubts is a success, if it was seen five times, its resident memory stayed clear of the limit, and no estimate puts a helper near a limit.
 - If an estimate raises a peak to within 10% of its limit, the run isn't recorded as an ordinary failure, nor as a success if it had helpers. It's neither of those if the waits between looks and the kernel's total leave room for a helper to have used up its time unseen. Measuring those two is only tested.
-- A run that hit a limit is recorded with a limit on that resource. One that was noted as past its time is recorded as needing more, even if it was interrupted. So is one that wasn't interrupted, and ends by SIGXCPU or with 152 after half of its time.
+- A run that hit a limit is recorded with a limit on that resource. One that was noted as past its time is recorded as needing more. So is one that ends by SIGXCPU or with 152 after half of its time.
+- Given the same findings and ending, a hit is recorded just the same whether or not a signal was noted. Any other run with a signal is interrupted, with the same peaks and limits. That a signal doesn't change what the looks find is only tested.
 
 For `run`:
 - It asks for the job to be launched once, unless it fails first, and never twice. That a launch starts it once is only tested.

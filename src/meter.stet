@@ -116,7 +116,7 @@ pub fn Meter.add_family_time(edit self, ms: Size) { @family_time = max(@family_t
 // Notes that part of the job couldn't be watched.
 pub fn Meter.note_gap(edit self) { @has_gap = true }
 
-// Notes that the job was asked to stop. It may then exit with 0 and its work undone.
+// Notes that the job was warned or asked to stop. It may then exit with 0 and its work undone.
 pub fn Meter.note_interruption(edit self) { @was_interrupted = true }
 
 // The kernel enforces a limit by a rougher clock than the one in /proc, so a process may be sent
@@ -219,11 +219,10 @@ fn Meter.was_measured(self) -> Bool {
 fn Meter.outcome(self, ending: Ending) -> Outcome {
   claim if result is :succeeded { ending == :exited(0) and not @is_in_doubt() }
 
-  if @was_interrupted and @overrun is none { return :interrupted }
-
   hit = @limits_hit(ending)
   resources = Resource.all.filter(resource => hit.get(resource) is not none)
   if not resources.is_empty() { return :at_limit(resources) }
+  if @was_interrupted { return :interrupted }
 
   match ending {
     :exited(0) => if @was_measured() { :succeeded } else { :unmeasured }

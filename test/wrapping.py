@@ -190,7 +190,13 @@ def test_a_warning_does_not_hide_a_hit_from_a_plan_or_a_replay():
 
 def test_a_job_that_any_signal_kills_near_a_limit_has_hit_it():
     for number in PASSED:
-        solver = python(f"while os.dup(1) < 94: pass\ntime.sleep(0.2); os.kill(os.getppid(), {int(number)}); time.sleep(30)")
+        solver = python(f"""
+signal.signal(signal.SIGINT, signal.SIG_DFL)
+while os.dup(1) < 94: pass
+time.sleep(0.2)
+os.kill(os.getppid(), {int(number)})
+time.sleep(30)
+""")
         job = shell('ulimit -c 0; exec "$@"', solver)
         code = -number if number == signal.SIGINT else 128 + number
         _, done = run(job, "--files", "100", code=code, outcome={"at_limit": ["files"]}, preexec_fn=ignoring([]))
