@@ -1,0 +1,45 @@
+import exec { FakeExec, FakeStreams, Script, Scripts }
+import sim
+import sockets { FakeSignals }
+import system { FakeDisk }
+import unix { FakeProcess }
+
+with Exec, Scripts = FakeExec.new(), Net = FakeStreams.new(), Signals = FakeSignals.new()
+with Process = FakeProcess.new(), Fs, Disk, FileInfo, FileControl = FakeDisk.new()
+
+// Puts a process in /proc, with a limit of 1,000 kB.
+fn show(pid: Int, kilobytes: Int, children: Str = "") {
+  status = "SigIgn:\t0000000000000000\nFDSize:\t64\nVmPeak:\t{kilobytes} kB\nVmHWM:\t1 kB\n"
+  limits = "Max cpu time unlimited\nMax open files 1024\nMax address space 1024000\n"
+  Fs.files["/proc/{pid}/limits"] = concat([limits])
+  Fs.files["/proc/{pid}/stat"] = concat(["{pid} (sim) S 1 7 7 0 -1 0 5 5 0 0 1 1"])
+  Fs.files["/proc/{pid}/status"] = concat([status])
+  Fs.files["/proc/{pid}/task/{pid}/status"] = concat([status])
+  Fs.files["/proc/{pid}/task/{pid}/children"] = concat([children])
+  Fs.files["/proc/{pid}/task/{pid}/fd/0"] = []
+}
+
+// Runs a job that heeds no signal, reaches its limit at this age, and fails 5 ms later.
+fn run_out_at(age: Duration) -> Run {
+  sim.set_max_delay(0ms)  // Or each read of the fake /proc would take 2 ms.
+  show(Process.pid(), 1)
+  Exec.register("sim", Script { code: 1, steps: [:sleep(age + 5ms)], ignores_signals: true })
+  sockets.receive_signals(passed_signals, signals => {
+    tasks.all(
+      () => run("flow", "sim", [], Limits {}, signals).run,
+      () => {
+        _ = tasks.sleep(age)
+        pid = Exec.pid.calls[0].result else panic("the job has started")
+        show(Process.pid(), 1, children: "{pid}")
+        show(pid, 1000)
+        _ = tasks.sleep(5ms)
+        Fs.files["/proc/{pid}/task/{pid}/status"] = []
+      },
+    ).0
+  })
+}
+
+test "a job that runs out of memory just after a warning has hit its limit" {
+  if each(false, true) { Signals.after(100ms, :usr1) }
+  expect run_out_at(107ms).outcome == :at_limit([:memory])
+}
