@@ -43,3 +43,16 @@ test "a job that runs out of memory just after a warning has hit its limit" {
   if each(false, true) { Signals.after(100ms, :usr1) }
   expect run_out_at(107ms).outcome == :at_limit([:memory])
 }
+
+// Up to this age, looks are no more than 4 ms apart.
+type YoungMs = Int where 0 <= it <= 400
+type EarlierMs = Int where 0 <= it <= 60
+type Warnings = List<(EarlierMs, Size)> where it.size <= 8
+
+test "no signals hide a hit that a look would have seen" (age: YoungMs, warnings: Warnings) {
+  for (earlier, pick) in warnings {
+    Signals.after(max(age - earlier, 0) * 1ms, passed_signals[pick % passed_signals.size])
+  }
+
+  expect run_out_at(age * 1ms).outcome == :at_limit([:memory])
+}
