@@ -26,12 +26,16 @@ pub const passed_signals: List<unix.SignalKind> = unix.SignalKind.all.filter(sig
 
 pub data Finished { run: Run, ending: Ending }
 
+// Any signals that follow it wait in the queue, and are passed on with it.
+data HeldSignal { first: unix.SignalKind, until: MonotonicTime }
+
 type Watcher {
   meter: Meter,
   main: Int,
   // The children that this process had before the job, such as a shell's `>(tee log)`.
   bystanders: Set<Int>,
   witness: Witness,
+  held: HeldSignal? = none,
   last_sample_began: MonotonicTime,
 }
 
@@ -79,12 +83,19 @@ fn Watcher.reap_orphans(edit self) {
   }
 }
 
-// The job gets each signal once, since a second one could cut its cleanup short.
-fn Watcher.pass_on_signals(edit self, signals: sockets.SignalQueue, child: exec.Child) {
+// This doesn't wait, since the job may hit a limit while its signal is held.
+fn Watcher.hold_next_signal(edit self, signals: sockets.SignalQueue) {
   first = signals.next(wait: 0s) else return @witness.forget_strays()
   @meter.note_interruption()
+  @held = HeldSignal { first, until: Clock.monotonic() + sender_grace }
+}
 
-  _ = tasks.sleep(sender_grace)
+// The job gets each signal once, since a second one could cut its cleanup short.
+fn Watcher.pass_on_signals(edit self, signals: sockets.SignalQueue, child: exec.Child) {
+  HeldSignal { first, until } = @held else return @hold_next_signal(signals)
+  if Clock.monotonic() < until { return }
+  @held = none
+
   var received: List<unix.SignalKind> = [first]
   while signals.next(wait: 0s) is some(signal) { received.push(signal) }
 
@@ -124,7 +135,8 @@ fn Watcher.watch(edit self, child: exec.Child, signals: sockets.SignalQueue, own
     @reap_orphans()
 
     took = processor_time() - before
-    wait = if is_resting { resting_pause } else { pause(Clock.monotonic() - began, took) }
+    var wait = if is_resting { resting_pause } else { pause(Clock.monotonic() - began, took) }
+    if @held is some(held) { wait = (held.until - Clock.monotonic()).clamp(0s, wait) }
     _ = tasks.limit_waits(wait, () => Exec.wait_without_reaping(child))
     @pass_on_signals(signals, child)
     if has_ended { return }

@@ -56,3 +56,22 @@ test "no signals hide a hit that a look would have seen" (age: YoungMs, warnings
 
   expect run_out_at(age * 1ms).outcome == :at_limit([:memory])
 }
+
+test "a signal is held for 20 ms, however long the pause between looks" {
+  Signals.after(each(100ms, 1500ms), :usr1)
+  tasks.all(
+    () => { _ = run_out_at(2s) },
+    () => {
+      while not Signals.timed.is_empty() or not Signals.scheduled.is_empty() {
+        _ = tasks.sleep(1ms)
+      }
+
+      _ = tasks.sleep(18ms)
+      expect Exec.signals.is_empty()
+      _ = tasks.sleep(3ms)
+      expect Exec.signals == [:usr1]
+    },
+  )
+
+  expect Exec.signals == [:usr1]
+}
