@@ -43,6 +43,29 @@ test "a damaged line is reported, and the rest are read" with scenarios {
   })
 }
 
+test "a run with a peak left out is damaged, and one with peaks of 0 isn't" with scenarios {
+  with_tool(() => {
+    start = `{"kind":"flow","started":"2027-01-01T08:00:00.000Z","limits":{},"outcome":`
+    whole = start + `"succeeded","peaks":{"memory_bytes":106954752,"files":10,"cpu_ms":200}}` + "\n"
+    partial = start + `"succeeded","peaks":{"files":10,"cpu_ms":200}}`
+    zeros = start + `{"failed":3},"peaks":{"memory_bytes":0,"files":0,"cpu_ms":0}}`
+    write_file("h", "{whole.repeat(4)}{partial}\n{zeros}\n")
+    expect rightsize("plan") == CommandResult {
+      stdout: """
+        There are no classes yet.
+
+        kind  class             succeeded  hit a limit  other runs
+        flow  keeps its limits          4            0           1
+
+        A class covers at least 95% of each of its kinds' successful runs, with a margin of 20%.
+        A kind keeps its existing limits until it has 5 successful runs.
+
+        """,
+      stderr: "rightsize: skipped 1 damaged line of h, starting at line 5\n",
+    }
+  })
+}
+
 test "a missing history is an error" with scenarios {
   with_tool(() => {
     expect rightsize("history")
@@ -180,6 +203,41 @@ test "replay refuses a menu that names a class it doesn't have" with scenarios {
       exit_code: 1,
       stderr: "rightsize: \"m\" isn't a menu: a kind's class isn't on the menu\n",
     }
+  })
+}
+
+// Writes a menu that puts flow in the first of these classes.
+fn write_menu(classes: Str) {
+  policy = `"policy":{"share":95,"margin":20,"min_runs":5}`
+  write_file("m", "\{{policy},\"classes\":[{classes}],\"kinds\":\{\"flow\":1}}\n")
+}
+
+// Both of the commands that read a menu refuse it, and name this field.
+fn expect_menu_refused(field: Str) {
+  refusal = rightsize("run --kind flow --menu m --memory 8G -- echo started")
+  expect refusal == CommandResult { exit_code: 125, stderr: refusal.stderr }
+  expect refusal.stderr.starts_with("rightsize: \"m\" isn't a menu: ")
+  expect refusal.stderr.contains(field)
+  expect read_file("h") is none
+
+  write_file("h", success("flow", 102))
+  expect rightsize("replay m") == CommandResult { ..refusal, exit_code: 1 }
+}
+
+test "a menu with a limit left out is refused" with scenarios {
+  with_tool(() => {
+    write_menu(`{"files":64,"cpu_ms":1000}`)
+    expect_menu_refused("memory_bytes")
+  })
+}
+
+test "a menu with a limit of 0 is refused, even in a class that no kind is in" with scenarios {
+  with_tool(() => {
+    write_menu(
+      `{"memory_bytes":128974848,"files":64,"cpu_ms":1000},`
+        + `{"memory_bytes":1073741824,"files":64,"cpu_ms":0}`
+    )
+    expect_menu_refused("cpu_ms")
   })
 }
 

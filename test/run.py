@@ -194,6 +194,23 @@ def test_a_job_that_cannot_start_is_not_recorded():
     assert history() == before
 
 
+def test_a_menu_that_was_edited_by_hand_only_starts_a_job_if_it_is_whole():
+    def write_menu(**limits):
+        policy = {"share": 95, "margin": 20, "min_runs": 5}
+        with open("menu", "w") as menu:
+            json.dump({"policy": policy, "classes": [limits], "kinds": {"job": 1}}, menu)
+
+    write_menu(memory_bytes=123 * M, files=64, cpu_ms=1000)
+    _, done = run(shell("ulimit -Hn; sleep 0.3", []), "--menu", "menu", "--files", "4096")
+    assert done.stdout == b"64\n", done
+
+    before = history()
+    write_menu(files=64, cpu_ms=1000)
+    done = subprocess.run([*WRAPPER, "--menu", "menu", "--memory", "8G", "echo", "started"], capture_output=True)
+    assert (done.returncode, done.stdout) == (125, b"") and b"memory_bytes" in done.stderr, done
+    assert history() == before
+
+
 def test_jobs_that_end_together_are_all_recorded():
     before = len(history())
     jobs = [subprocess.Popen([*WRAPPER, "sleep", "0.2"]) for _ in range(30)]
