@@ -1,7 +1,7 @@
 import sim
 import system { FakeDisk }
 import tasks
-import ./samples { ended, kills }
+import ./samples { ended, kills, numbers_in }
 
 with Fs, Disk, FileInfo, FileControl = FakeDisk.new()
 
@@ -15,6 +15,18 @@ test "a line that was cut anywhere is never taken for a run, and costs no later 
   io.save("h", whole[..each(1..whole.size)])
   record("h", ended(:succeeded, 7))
   expect load("h") == History { runs: [ended(:succeeded, 7)], damaged_lines: [1] }
+}
+
+test "only a run's limits may be missing or null, and no number is made up" (drawn: Run) {
+  for number in numbers_in(json.encode(Run { ..drawn, kind: "flow" })) {
+    io.save("h", "{number.left_out()}\n{number.set_to("null")}\n")
+    loaded = load("h")
+    if number.before.contains(`"limits"`) {
+      expect loaded.runs.map(run => json.encode(run)) == List.filled(2, number.left_out())
+    } else {
+      expect loaded == History { damaged_lines: [1, 2] }
+    }
+  }
 }
 
 test "a run that was recorded survives other writers, a failing disk and a power cut" {

@@ -1,5 +1,7 @@
 // These tests run the real main on a simulated machine.
 import server/scenarios { CommandResult, check_all_or_nothing, read_file, run_command, write_file }
+import ./amounts { Amounts }
+import ./samples { numbers_in }
 
 fn with_tool(scene: fn()) { scenarios.run(main, autostart: false, scene) }
 
@@ -238,6 +240,33 @@ test "a menu with a limit of 0 is refused, even in a class that no kind is in" w
         + `{"memory_bytes":1073741824,"files":64,"cpu_ms":0}`
     )
     expect_menu_refused("cpu_ms")
+  })
+}
+
+type Positive = Int where 1 <= it <= 1 << 62
+type Classes = List<(Positive, Positive, Positive)> where 1 <= it.size <= 4
+type Slip = left_out | null | zero
+
+test "a menu is refused if any limit of any class is missing, null or 0" (
+  drawn: Classes,
+  pick: Size,
+  slip: Slip,
+) with scenarios {
+  with_tool(() => {
+    classes =
+      drawn.map(((memory, files, cpu)) => json.encode(Amounts { memory, files, cpu })).join(",")
+    write_menu(classes)
+    write_file("empty", "")
+    expect run_command("--history empty replay m").exit_code == 0
+
+    limit = numbers_in(classes)[pick % (3 * drawn.size)]
+    write_menu(match slip {
+      :left_out => limit.left_out()
+      :null => limit.set_to("null")
+      :zero => limit.set_to("0")
+    })
+
+    expect_menu_refused(limit.name)
   })
 }
 

@@ -1,4 +1,4 @@
-// Runs for the tests to share.
+// Runs, and edits to saved files, for the tests to share.
 import ./amounts { Amounts, Limits, mebibyte }
 import ./runs { Kind, Outcome, Run }
 
@@ -21,4 +21,26 @@ pub fn successes(count: Size, megabytes: Modest, kind: Kind = "flow") -> List<Ru
 pub fn kills(count: Size, megabytes: Modest, kind: Kind = "flow") -> List<Run> {
   run = ended(:at_limit([:memory]), megabytes * 9 / 10, kind)
   List.filled(count, Run { ..run, limits: Limits { memory: megabytes * mebibyte } })
+}
+
+// Some JSON, cut around one member whose value is a number.
+pub data Member { before: Text, name: Text, after: Text }
+
+// Finds every such member. The JSON has to be ASCII, with no spaces or escapes.
+pub fn numbers_in(text: Str) -> List<Member> {
+  var found = List<Member>()
+  for at in 0..text.size {
+    if not (text[at..].starts_with(`":`) and text[at + 2].is_digit()) { continue }
+    (before, some(name)) = text[..at].cut_last('"') else panic("a name is in quotes")
+    found.push(Member { before, name, after: text[text.skip(at + 2, ascii_set("0123456789"))..] })
+  }
+
+  found
+}
+
+pub fn Member.set_to(self, value: Str) -> Text { "{@before}\"{@name}\":{value}{@after}" }
+
+pub fn Member.left_out(self) -> Text {
+  if @after.strip_prefix(",") is some(rest) { return @before + rest }
+  @before.trim_suffix(",") + @after
 }
