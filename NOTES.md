@@ -9,7 +9,6 @@
 - **Did a script that exits with 0 succeed, if its solver came within 10% of a limit?** The solver's own ending can't be seen, so rule 2 decides: it's recorded as having hit the limit, even if it really finished, and a replay lists it. A class leaves room so that this can't happen to a run that's no larger than those it covers. It can to one that has grown, by 8% at the default margin, or by almost any amount at a margin below 12%. That errs toward a larger class.
 - **Should a limit that a helper sets for itself count?** It does, so that `ulimit` in a script can't hide a kill. But a helper that sandboxes itself with a limit of 0 descriptors then makes every run a hit, and its kind never gets a class. The alternative is to count only the job's own limits.
 - **Should a class be a hard limit?** It is, so a script that raises its own with `ulimit -n 4096` is refused in a smaller class, which a replay can't foresee. The alternative is a soft limit, which any job can lift.
-- **Will people edit the menu or the history by hand?** Taken not to. A peak or a class's limit that's left out is read as 0. Refusing that would be a change to the saved format.
 
 ## Rules that must always hold
 1. My job's class covers the requested share of its successful runs, in all three resources at once, with the stated margin on top.
@@ -20,6 +19,7 @@
 6. Wrapping a job doesn't change it: it keeps its arguments, streams, signals and exit code.
 7. No recorded run is lost, even when jobs end together or the machine crashes.
 8. A signal to the wrapper never hides that my run hit a limit, and never makes a run a success.
+9. No job is limited, and no class is sized, by a number that wasn't in my file.
 
 ## Other rules
 - A run that doesn't exit with 0 has hit each limit that any of its processes came within 10% of. For processor time, it's given a further quarter of a second, and half of the limit is enough if it ends by SIGXCPU or exits with 152. For descriptors, it's the count of open ones that matters.

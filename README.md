@@ -26,6 +26,8 @@ Then add `--menu`. A kind that has a class runs under it, and any other keeps it
 
 The history has a line of JSON for each run. It's in the file that `--history` or RIGHTSIZE_HISTORY names, or else in ~/.local/state/rightsize/history.jsonl (or under XDG_STATE_HOME).
 
+You can edit both files by hand. Every class needs all three of its limits: a menu in which one is missing, null or 0 is refused, and the message names the field. A line of history with a peak that's missing or null is damaged, and is skipped with a warning. A peak may be 0, and a limit that's left out of a run's `limits` means that it had none.
+
 A signal to the wrapper, such as a scheduler's warning or Ctrl-C, reaches the job. The run is still judged by its peaks and its ending, as if the wrapper had got no signal. If that makes it a hit, it's recorded and reported as one. Otherwise it's "interrupted", even if it exits with 0. So a job that's killed by Ctrl-C within 10% of a limit has hit it, like any other that fails there.
 
 `run` exits as its job does. If the job never started, it exits with 125 for a menu or history that it can't use, 126 for a program that can't be run, and 127 for one that's missing. The other commands exit with 1 if they fail. A wrong command line is 2.

@@ -23,7 +23,8 @@ pub const max_usage = 1 << 50
 
 pub type Amount = Int where 0 <= it <= 1 << 62
 
-pub data Amounts { memory: Amount = 0, files: Amount = 0, cpu: Amount = 0 }
+// These have no defaults, which would stand in for a number that's left out of a file.
+pub data Amounts { memory: Amount, files: Amount, cpu: Amount }
 
 pub Amounts is Json {
   memory as "memory_bytes"
@@ -32,6 +33,8 @@ pub Amounts is Json {
 
 // What a run used, as opposed to what it may be given.
 pub type Usage = Amounts where it.memory <= max_usage, it.files <= max_usage, it.cpu <= max_usage
+
+pub fn Amounts.zero() -> Amounts { Amounts { memory: 0, files: 0, cpu: 0 } }
 
 pub fn Amounts.get(self, resource: Resource) -> Amount {
   match resource {
@@ -58,7 +61,7 @@ pub fn Amounts.fits_in(self, room: Amounts) -> Bool {
 pub fn join_all(all: [Amounts]) -> Amounts {
   claim every each in all { each.fits_in(result) }
 
-  var joined = Amounts {}
+  var joined = Amounts.zero()
   for each in all { joined = joined.join(each) }
   joined
 }

@@ -127,13 +127,13 @@ fn Search.split_one(self, classes: [Amounts]) -> List<Amounts>? {
 
 // Finds the best place to cut a class's jobs in two, leaving them in this order.
 fn Search.best_cut(self, class: Int, jobs: [Job]) -> Split? {
-  var rest = List.filled(jobs.size + 1, Amounts {})
+  var rest = List.filled(jobs.size + 1, Amounts.zero())
   for at in reverse 0..jobs.size { rest[at] = rest[at + 1].join(jobs[at].need) }
   price = @prices.of(rest[0])
   all_runs = jobs.sum(job => F64(job.runs))
 
   var best: Split? = none
-  var low = Amounts {}, low_runs = 0.0
+  var low = Amounts.zero(), low_runs = 0.0
   for at in 1..jobs.size {
     low = low.join(jobs[at - 1].need)
     low_runs += F64(jobs[at - 1].runs)

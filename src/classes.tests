@@ -46,7 +46,7 @@ test "every class is used, and is no larger than its jobs need" (drawn: Few, mos
 fn lowest_cost(jobs: [Job], prices: Prices) -> F64 {
   var lowest = F64.infinity()
   for way in 0..3.pow(jobs.size) {
-    var limits = [Amounts {}; 3], runs = [0.0; 3], digits = way
+    var limits = [Amounts.zero(); 3], runs = [0.0; 3], digits = way
     for each in jobs {
       limits[digits % 3] = limits[digits % 3].join(each.need)
       runs[digits % 3] += F64(each.runs)

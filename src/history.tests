@@ -10,6 +10,22 @@ test "any run reads back as it was recorded" (run: Run) {
   expect load("h") == History { runs: [run] }
 }
 
+// Real records, with every outcome. The last job had no room to start.
+const earlier_lines: List<Text> = [
+  `{"kind":"flow","started":"2027-01-07T23:55:39.000Z","outcome":"succeeded","peaks":{"memory_bytes":2990080,"files":252,"cpu_ms":10},"limits":{"memory_bytes":1073741824,"files":20000,"cpu_ms":3600000}}`,
+  `{"kind":"flow","started":"2027-01-07T23:55:40.000Z","outcome":"unmeasured","peaks":{"memory_bytes":471040,"files":252,"cpu_ms":10},"limits":{"files":20000}}`,
+  `{"kind":"flow","started":"2027-01-07T23:55:40.000Z","outcome":{"failed":1},"peaks":{"memory_bytes":417792,"files":252,"cpu_ms":10},"limits":{"files":20000}}`,
+  `{"kind":"flow","started":"2027-01-07T23:55:40.000Z","outcome":{"killed":9},"peaks":{"memory_bytes":2555904,"files":252,"cpu_ms":10},"limits":{"files":20000}}`,
+  `{"kind":"flow","started":"2027-01-07T23:55:40.000Z","outcome":"interrupted","peaks":{"memory_bytes":2555904,"files":252,"cpu_ms":10},"limits":{"files":20000}}`,
+  `{"kind":"flow","started":"2027-01-07T23:55:40.000Z","outcome":{"at_limit":["cpu"]},"peaks":{"memory_bytes":2654208,"files":252,"cpu_ms":1010},"limits":{"files":20000,"cpu_ms":1000}}`,
+  `{"kind":"flow","started":"2027-01-07T23:55:41.000Z","outcome":{"at_limit":["memory"]},"peaks":{"memory_bytes":0,"files":0,"cpu_ms":10},"limits":{"memory_bytes":0,"files":64,"cpu_ms":1000}}`,
+]
+
+test "a history that an earlier version wrote still reads, and is written the same" {
+  io.save("h", earlier_lines.join("\n"))
+  expect load("h").runs.map(run => json.encode(run)) == earlier_lines
+}
+
 test "a line that was cut anywhere is never taken for a run, and costs no later one" {
   whole = json.encode(kills(1, 200)[0])
   io.save("h", whole[..each(1..whole.size)])

@@ -281,6 +281,14 @@ test "run doesn't start a job whose menu or history can't be used" with scenario
   })
 }
 
+test "peaks of 0 give a menu that can be read, even with no margin" with scenarios {
+  with_tool(() => {
+    write_file("h", success("idle", 0, 0, 0).repeat(5) + success("flow", 100).repeat(5))
+    expect rightsize("plan --margin 0 -o m").stdout.contains("1          1M     64   1s\n")
+    expect rightsize("replay m").exit_code == 0
+  })
+}
+
 test "any menu reads back as it was planned" (runs: List<Run>, policy: Policy) with scenarios {
   with_tool(() => {
     write_file("h", runs.map(run => "{json.encode(run)}\n").join(""))

@@ -5,8 +5,14 @@ import ./classes { Job }
 import ./needs { Policy }
 import ./runs { Run }
 
+// No job could run under a limit of 0.
+pub type Class = Amounts
+  where it.memory > 0, "memory_bytes can't be 0",
+    it.files > 0, "files can't be 0",
+    it.cpu > 0, "cpu_ms can't be 0"
+
 // Classes are numbered from 1. A kind that isn't listed keeps its existing limits.
-pub data Menu { policy: Policy, classes: List<Amounts>, kinds: Map<Text, Int> }
+pub data Menu { policy: Policy, classes: List<Class>, kinds: Map<Text, Int> }
   where kinds.all((_, number) => 1 <= number <= classes.size), "a kind's class isn't on the menu"
 
 pub Menu is Json { is_saved = true }
@@ -55,7 +61,7 @@ pub fn plan(history: RunsByKind, policy: Policy, most_classes: Int) -> Menu {
 
   jobs = jobs_to_place(history, policy)
   chosen = classes.choose(jobs.values(), most_classes)
-  menu = Menu { policy, classes: chosen, kinds: assign(jobs, chosen) }
+  menu = Menu { policy, classes: chosen.map(limits => Class(limits)), kinds: assign(jobs, chosen) }
   prove every kind, runs in history {
     if menu.limits_for(kind) is some(limits) { needs.suits(runs, limits, policy) }
   } by {

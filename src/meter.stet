@@ -25,7 +25,7 @@ pub fn Ending.exit_code(self) -> u8 {
 // one's ending is known.
 pub type Meter {
   starting_limits: Limits? = none,
-  seen: Usage = Amounts {},
+  seen: Usage = Amounts.zero(),
   table_size: Size = 0,
   // The highest peak of resident memory that a snapshot saw, and that the kernel reported later.
   seen_resident: Size = 0,

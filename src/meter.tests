@@ -17,7 +17,12 @@ fn Meter.run(self, ending: Ending = :exited(0)) -> Run { @finish("flow", Moment.
 
 test "each peak is that of the hungriest process, and outlasts it" {
   var meter = watched(process(memory: 500, cpu: 70), process(files: 40, cpu: 50))
-  meter.add_main(Snapshot { is_running: false, usage: Amounts { cpu: 80 }, limits })
+  meter.add_main(Snapshot {
+    is_running: false,
+    usage: Amounts { ..Amounts.zero(), cpu: 80 },
+    limits,
+  })
+
   expect meter.run().peaks == Amounts { memory: 500, files: 40, cpu: 80 }
   expect meter.run().limits == limits
   expect meter.run().outcome == :succeeded
@@ -29,7 +34,7 @@ test "each peak is that of the hungriest process, and outlasts it" {
 // A solver that was last seen holding 42M, with 2M of that resident.
 fn grown_to(resident: Limit, limit: Limit?, is_helper: Bool = false) -> Meter {
   solver = Snapshot {
-    usage: Amounts { memory: 42 * mebibyte },
+    usage: Amounts { ..Amounts.zero(), memory: 42 * mebibyte },
     resident_peak: 2 * mebibyte,
     limits: Limits { memory: limit },
   }

@@ -44,8 +44,8 @@ test "runs that were killed at a low limit aren't evidence that a higher one is 
 }
 
 test "descriptors are rounded up to a whole table" {
-  expect padded(Amounts { files: 53 }, 20).files == 64
-  expect padded(Amounts { files: 54 }, 20).files == 128
+  expect padded(Amounts { ..Amounts.zero(), files: 53 }, 20).files == 64
+  expect padded(Amounts { ..Amounts.zero(), files: 54 }, 20).files == 128
 }
 
 test "the largest peaks take the largest margin" {
@@ -77,10 +77,10 @@ fn expect_class_to_last(peaks: Usage, margin: Margin) {
 }
 
 test "a script succeeds in the class that was planned for it, and keeps that class" {
-  expect_class_to_last(Amounts { memory: 309_688 * 1024 }, 10)
-  expect_class_to_last(Amounts { files: 58 }, 10)
-  expect_class_to_last(Amounts { cpu: 700 }, 20)
-  expect_class_to_last(Amounts {}, 0)
+  expect_class_to_last(Amounts { ..Amounts.zero(), memory: 309_688 * 1024 }, 10)
+  expect_class_to_last(Amounts { ..Amounts.zero(), files: 58 }, 10)
+  expect_class_to_last(Amounts { ..Amounts.zero(), cpu: 700 }, 20)
+  expect_class_to_last(Amounts.zero(), 0)
 }
 
 test "any script succeeds in its class, at any margin" (peaks: Usage, margin: Margin) {

@@ -14,7 +14,7 @@ const ms_per_tick = 10  // USER_HZ, which doesn't depend on how the kernel was b
 // - `table_size`: the size of its table of descriptors, which doubles as needed and never shrinks.
 pub data Snapshot {
   is_running: Bool = true,
-  usage: Usage = Amounts {},
+  usage: Usage = Amounts.zero(),
   resident_peak: Size = 0,
   open_files: Size = 0,
   table_size: Size = 0,

@@ -56,7 +56,7 @@ test "a process whose first thread has exited"
 
 test "a process that has exited still has its time"
     with Fs, Disk, FileInfo, FileControl = disk([("7/status", exited), ("7/children", "")]) {
-  expect snapshot(7)?.usage == Amounts { cpu: 1510 }
+  expect snapshot(7)?.usage == Amounts { ..Amounts.zero(), cpu: 1510 }
   expect snapshot(7)?.is_running == false
 }
 
