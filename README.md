@@ -33,12 +33,15 @@ A signal to the wrapper, such as a scheduler's warning or Ctrl-C, reaches the jo
 `run` exits as its job does. If the job never started, it exits with 125 for a menu or history that it can't use, 126 for a program that can't be run, and 127 for one that's missing. The other commands exit with 1 if they fail. A wrong command line is 2.
 
 ## What it can miss
+It goes by what /proc shows, and doesn't trace jobs.
 - Limits bind each process, so a peak is that of the job's hungriest process, and not a total.
 - It looks at the job every 1 to 20 ms, or less often if the job has hundreds of processes. The kernel remembers a process's peak address space between looks, but not once it has exited. Memory that's filled after the last look is estimated from the job's peak of resident memory. That misses space that's reserved then and never filled, and growth in a process that has less resident than another of the job's had. Descriptors that are opened after the last look are missed too. A job that ends like that needs a larger `--margin`.
 - Linux doesn't report a refused allocation. One that's refused far below the limit is recorded as an ordinary failure, and if a script then ignores the failure and exits with 0, as a success. Begin job scripts with `set -e`.
 - On a crowded machine, the kernel can kill a process when /proc shows only 80% of its time used, which takes up the whole default margin. If a script ignores that and exits with 0, it may be recorded as a success too.
 - A script's solver that comes within 10% of a limit is recorded as having hit it, even if it finished. A class leaves at least that much room above the runs that it covers, so a margin below 12% gives just over 11%.
-- A wrapped job starts with no signals blocked. NOTES.md has that and the few other things that it doesn't inherit. To keep SIGPIPE and SIGXFSZ ignored, the wrapper needs GNU env 8.31 or later.
+- A limit that a helper process sets for itself counts, so that `ulimit` in a script can't hide a kill. This can keep a kind from getting a class: a helper that sandboxes itself with a limit of 0 descriptors makes every run a hit.
+- A class is a hard limit. A script's own `ulimit -n 4096` is refused in a smaller class, and a replay can't foresee that. Such a request belongs on the `run` line, as `--files 4096`.
+- A wrapped job starts with no signals blocked. To block one, put `env --block-signal=USR2` in front of the job, inside the wrapper. Rule 6 in NOTES.md has the few other things that it doesn't inherit. To keep SIGPIPE and SIGXFSZ ignored, the wrapper needs GNU env 8.31 or later.
 
 ## What's proved
 **The proofs about classes stop at the recorded peaks and outcomes.** Nothing proves that those are what a job really used, or how it really ended. If a peak was missed, a class can be too small for every run of the job, with all of this still true.
@@ -65,8 +68,8 @@ For `run`:
 - Once a job has been watched to its end, its run is handed to the history. `run` then returns the code for the job's ending, even if recording fails. That it's the history that was named, and the code that a shell would give, is only tested.
 
 ## What's only tested
-- Measuring a job, telling whether it hit a limit, and applying limits. test/run.py tries these on real processes, including ones that grow just before they exit, and runs scripts in the classes that were planned for them.
+- Measuring a job, telling whether it hit a limit, and applying limits. test/run.py tries these on real processes, including ones that grow just before they exit, and runs scripts in the classes that were planned for them. That the looks go on while a signal is held is tried on a simulated job.
 - That wrapping doesn't change a job. test/wrapping.py compares what a wrapped and a bare job inherit, and counts the signals that arrive when they're sent to the wrapper or to its group. An unreadable process and an older env are only tried against fakes.
 - That the waste is small. A kind's need is compared with an exhaustive search. The classes come from a local search, which on 200 small random cases allots 0.4% more than the best menu on average, and 15% more at worst.
-- Reading and writing the history and the menu, with writers at the same time, failing disks and power cuts.
+- Reading and writing the history and the menu, with numbers left out, writers at the same time, failing disks and power cuts. That no class has a limit of 0 is checked whenever a menu is read or planned.
 - The command line, the waste figures and the printed tables. test/large.py checks a plan and a replay of 100,000 runs against the rules. A million runs of 10,000 kinds take about 2 s for each command. Asking for hundreds of classes makes `plan` far slower.

@@ -95,7 +95,7 @@ def test_a_script_that_names_no_interpreter_runs_as_it_does_from_a_shell():
 
 
 def test_the_two_things_that_a_job_is_known_not_to_inherit_about_signals():
-    # This falls short of rule 6, as NOTES.md explains. If it fails because they now get through, take that out.
+    # These are exceptions to rule 6 in NOTES.md. If this fails because they now get through, take them out.
     def prepare():
         ignoring([signal.SIGCHLD])()
         signal.pthread_sigmask(signal.SIG_BLOCK, [signal.SIGUSR2])
