@@ -1,5 +1,8 @@
 # Notes
 
+## Open questions
+- Should a job get its second attempt if the first couldn't be recorded? The ticket doesn't list that among the conditions, but says that the second "starts once the first is recorded". For now it doesn't, since the second's line alone would hide a limit that the first hit, against rule 11. The wrapper says so, and exits as the first did.
+
 ## Rules that must always hold
 1. My job's class covers the requested share of its successful runs, in all three resources at once, with the stated margin on top.
 2. A run that was killed at a limit never counts as evidence that the limit was enough: not toward having enough history, not toward the share, and not as a fit in a replay.
@@ -10,6 +13,8 @@
 7. No recorded run is lost, even when jobs end together or the machine crashes.
 8. A signal to the wrapper never hides that my run hit a limit, and never makes a run a success.
 9. No job is limited, and no class is sized, by a number that wasn't in my file.
+10. My job is only started again if I asked, once at most, with the same input and no lower limit, and never after it exited with 0 or I stopped it.
+11. A retried job counts once, and its second attempt never hides a limit that its first one hit.
 
 Rules 1 and 2 go by what /proc shows, since jobs aren't traced. README.md says what that can miss.
 
@@ -37,3 +42,13 @@ Rules 1 and 2 go by what /proc shows, since jobs aren't traced. README.md says w
 - The default history can't be a link that leads out of its folder. Name a shared one with RIGHTSIZE_HISTORY. While another program has the history locked, a job waits to start, and to be recorded.
 - A damaged line of history is skipped with a warning, which doesn't change the exit code.
 - A job doesn't get environment variables whose names begin with STET_.
+
+## Second attempts
+- With `--retry`, a job that ran in a class and didn't exit with 0 gets a second attempt, unless it was stopped, the wrapper got a signal that it passes on before that start, or it would get no more.
+- A job was stopped if it ended by SIGHUP, SIGINT, SIGQUIT, SIGPIPE or SIGTERM, or by SIGKILL without hitting a limit. Exiting with 128 plus the signal's number counts the same.
+- Each limit of the second attempt is the higher of the class's and the existing one, and no limit is highest. It gets more of a resource if its soft limit is above the one that the first started with, once time is rounded up to a second and both are held to the inherited hard limit. If the first hit limits, only those resources count.
+- Standard input that's a file is put back where it stood, and a device is left alone. With a pipe or a socket, `--retry` is refused with 125, even for a kind with no class.
+- A line only gets an `"id"` if a second attempt is due. If that's then called off or can't start, the line has no partner, and counts as an ordinary run.
+- A line with `"retry_of"` pairs with the nearest earlier unpaired line of its kind with that id. So no line is in two pairs, even if it has both fields. A replay shows " (retry)" wherever `history` does, with or without a partner.
+- A pair is one run, in its second attempt's place. It's a success if the second attempt is, and otherwise a hit if either was. It has the higher of each peak, and needed those and more than any limit that either hit. The margin goes on top of that need.
+- For a kind with no class, a replay goes by a pair's second attempt alone, for its waste too.
