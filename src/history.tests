@@ -34,7 +34,8 @@ test "a line that was cut anywhere is never taken for a run, and costs no later 
 }
 
 test "only a run's limits may be missing or null, and no number is made up" (drawn: Run) {
-  for number in numbers_in(json.encode(Run { ..drawn, kind: "flow" })) {
+  (id, retry_of) = (drawn.id.map(_ => Text("a")), drawn.retry_of.map(_ => Text("b")))
+  for number in numbers_in(json.encode(Run { ..drawn, kind: "flow", id, retry_of })) {
     io.save("h", "{number.left_out()}\n{number.set_to("null")}\n")
     loaded = load("h")
     if number.before.contains(`"limits"`) {

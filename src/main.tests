@@ -306,3 +306,59 @@ test "every report can be printed for any history" (runs: List<Run>, policy: Pol
   expect reports.plan(menu, grouped).ends_with(".\n")
   expect reports.replayed(menu, runs).contains("(all)")
 }
+
+// Two jobs that were retried at the same time, and one whose second attempt never started.
+fn write_retried_history() {
+  existing = `"limits":{"memory_bytes":1048576000}`
+  class = `"limits":{"memory_bytes":125829120,"files":64,"cpu_ms":12000}`
+  (succeeded, hit) = (`"succeeded"`, `{"at_limit":["memory"]}`)
+  write_file("h", concat([
+    attempt("flow", "01T08:00", succeeded, 100, 10, existing),
+    attempt("flow", "02T08:00", succeeded, 100, 10, existing),
+    attempt("flow", "03T08:00", succeeded, 100, 10, existing),
+    attempt("flow", "04T08:00", succeeded, 100, 10, existing),
+    attempt("flow", "05T08:00", hit, 115, 4, class + `,"id":"a"`),
+    attempt("surge", "05T08:00", hit, 115, 4, class + `,"id":"b"`),
+    attempt("surge", "05T08:01", `"interrupted"`, 50, 1, existing + `,"retry_of":"b"`),
+    attempt("flow", "05T08:01", succeeded, 116, 10, existing + `,"retry_of":"a"`),
+    attempt("surge", "06T08:00", `{"failed":3}`, 20, 1, class + `,"id":"c"`),
+  ]))
+}
+
+// A line of history from January, which ends with the members in `rest`.
+fn attempt(
+  kind: Str,
+  day_and_time: Str,
+  outcome: Str,
+  megabytes: Int,
+  seconds: Int,
+  rest: Str,
+) -> Text {
+  peaks = "\"memory_bytes\":{megabytes << 20},\"files\":10,\"cpu_ms\":{seconds * 1000}"
+  start = "\"kind\":\"{kind}\",\"started\":\"2027-01-{day_and_time}:00.000Z\""
+  "\{{start},\"outcome\":{outcome},\"peaks\":\{{peaks}},{rest}}\n"
+}
+
+test "history lists both attempts, and marks the second" with scenarios {
+  with_tool(() => {
+    write_retried_history()
+    expect rightsize("history") == CommandResult {
+      stdout: """
+        started (UTC)        kind   outcome                                memory     files        cpu
+        2027-01-01 08:00:00  flow   succeeded                       100M of 1000M        10        10s
+        2027-01-02 08:00:00  flow   succeeded                       100M of 1000M        10        10s
+        2027-01-03 08:00:00  flow   succeeded                       100M of 1000M        10        10s
+        2027-01-04 08:00:00  flow   succeeded                       100M of 1000M        10        10s
+        2027-01-05 08:00:00  flow   hit its limit on address space   115M of 120M  10 of 64  4s of 12s
+        2027-01-05 08:00:00  surge  hit its limit on address space   115M of 120M  10 of 64  4s of 12s
+        2027-01-05 08:01:00  surge  interrupted (retry)              50M of 1000M        10         1s
+        2027-01-05 08:01:00  flow   succeeded (retry)               116M of 1000M        10        10s
+        2027-01-06 08:00:00  surge  failed with code 3                20M of 120M  10 of 64  1s of 12s
+
+        """,
+    }
+
+    write_file("h", attempt("flow", "01T08:00", `"succeeded"`, 1, 1, `"limits":{},"retry_of":"z"`))
+    expect rightsize("history").stdout.contains("succeeded (retry)")
+  })
+}

@@ -21,7 +21,7 @@ fn layout(rows: [List<Text>], words_on_left: Size) -> Text {
 pub fn history(runs: [Run]) -> Text {
   var rows: List<List<Text>> = [["started (UTC)", "kind", "outcome", "memory", "files", "cpu"]]
   for run in runs {
-    var row: List<Text> = [timestamp(run), run.kind, run.outcome.describe()]
+    var row: List<Text> = [timestamp(run), run.kind, run.describe_outcome()]
     for resource in Resource.all {
       peak = resource.show(run.peaks.get(resource))
       limit = run.limits.get(resource)
@@ -106,7 +106,7 @@ fn failure_table(failures: [Run], menu: Menu) -> Text {
   var rows: List<List<Text>> = [["started (UTC)", "kind", "outcome", "why it would fail"]]
   for run in failures {
     why = excess(run, menu.limits_for(run.kind))
-    rows.push([timestamp(run), run.kind, run.outcome.describe(), why])
+    rows.push([timestamp(run), run.kind, run.describe_outcome(), why])
   }
 
   "{failures.size.with_noun("run", "runs")} would have failed:\n{layout(rows, words_on_left: 4)}"

@@ -13,7 +13,18 @@ pub type Outcome =
   | interrupted
   | at_limit(List<Resource>)
 
-pub data Run { kind: Kind, started: Moment, outcome: Outcome, peaks: Usage, limits: Limits }
+// Each attempt at a job is recorded by itself. If there are two, the first has an `id`, which is
+// the second's `retry_of`.
+pub data Run {
+  kind: Kind,
+  started: Moment,
+  outcome: Outcome,
+  peaks: Usage,
+  limits: Limits,
+  id: Text? = none,
+  retry_of: Text? = none,
+}
+
 pub Run is Json { is_saved = true }
 
 pub fn Outcome.describe(self) -> Text {
@@ -25,6 +36,10 @@ pub fn Outcome.describe(self) -> Text {
     :interrupted => "interrupted"
     :at_limit(resources) => "hit its limit on {resources.map(each => each.title).join(" and ")}"
   }
+}
+
+pub fn Run.describe_outcome(self) -> Text {
+  if @retry_of is none { @outcome.describe() } else { "{@outcome.describe()} (retry)" }
 }
 
 // What the run is known to have needed: its peaks, and more than any limit that it hit.
