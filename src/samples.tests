@@ -1,5 +1,6 @@
 // Runs, and edits to saved files, for the tests to share.
 import ./amounts { Amounts, Limits, mebibyte }
+import ./pairs { CountedRun }
 import ./runs { Kind, Outcome, Run }
 
 pub type Modest = Int where 0 <= it <= 100_000
@@ -21,6 +22,10 @@ pub fn successes(count: Size, megabytes: Modest, kind: Kind = "flow") -> List<Ru
 pub fn kills(count: Size, megabytes: Modest, kind: Kind = "flow") -> List<Run> {
   run = ended(:at_limit([:memory]), megabytes * 9 / 10, kind)
   List.filled(count, Run { ..run, limits: Limits { memory: megabytes * mebibyte } })
+}
+
+pub fn pair(first: Run, second: Run) -> CountedRun {
+  CountedRun { last: second, first: Frozen.of(first) }
 }
 
 // Some JSON, cut around one member whose value is a number.
