@@ -27,7 +27,7 @@ test "a history that an earlier version wrote still reads, and is written the sa
 }
 
 test "a line that was cut anywhere is never taken for a run, and costs no later one" {
-  whole = json.encode(kills(1, 200)[0])
+  whole = json.encode(kills(1, 200)[0].last)
   io.save("h", whole[..each(1..whole.size)])
   record("h", ended(:succeeded, 7))
   expect load("h") == History { runs: [ended(:succeeded, 7)], damaged_lines: [1] }

@@ -13,6 +13,7 @@ import ./job
 import ./launch
 import ./menus { Menu }
 import ./needs { Margin, MinRuns, Policy, Share }
+import ./pairs
 import ./reports
 import ./runs { Kind, Run }
 
@@ -186,7 +187,7 @@ fn list_runs(path: Path, kind: Kind?) {
 
 fn plan(path: Path, options: PlanOptions) {
   policy = Policy { share: options.share, margin: options.margin, min_runs: options.min_runs }
-  runs = menus.by_kind(load_runs(path))
+  runs = menus.by_kind(pairs.join(load_runs(path)))
   menu = menus.plan(runs, policy, options.classes)
   if options.out is some(out) {
     if io.is_same_file(out.path(), path) { fail error.other("--out is the history itself") }
@@ -196,13 +197,17 @@ fn plan(path: Path, options: PlanOptions) {
   io.write_stdout(reports.plan(menu, runs))
 }
 
+fn replay(path: Path, menu: Menu) {
+  io.write_stdout(reports.replayed(menu, pairs.join(load_runs(path))))
+}
+
 fn perform(options: Options) -> u8 {
   path = history_path(options.history)
   match options.command {
     :run(program, arguments, run) => return run_job(path, program, arguments.texts(), run)
     :history(kind) => list_runs(path, kind)
     :plan(choices) => plan(path, choices)
-    :replay(menu) => io.write_stdout(reports.replayed(load_menu(menu.path()), load_runs(path)))
+    :replay(menu) => replay(path, load_menu(menu.path()))
   }
 
   0

@@ -56,8 +56,8 @@ test "a run with a peak left out is damaged, and one with peaks of 0 isn't" with
       stdout: """
         There are no classes yet.
 
-        kind  class             succeeded  hit a limit  other runs
-        flow  keeps its limits          4            0           1
+        kind  class             succeeded  hit a limit  other runs  retried
+        flow  keeps its limits          4            0           1        0
 
         A class covers at least 95% of each of its kinds' successful runs, with a margin of 20%.
         A kind keeps its existing limits until it has 5 successful runs.
@@ -97,11 +97,11 @@ test "plan prints the menu, and saves it" with scenarios {
         1        120M     64    12s
         2       2400M    512  1800s
 
-        kind   class             succeeded  hit a limit  other runs
-        age    1                         5            0           1
-        flow   1                        20            0           0
-        leak   keeps its limits          4            1           0
-        surge  2                        20            1           0
+        kind   class             succeeded  hit a limit  other runs  retried
+        age    1                         5            0           1        0
+        flow   1                        20            0           0        0
+        leak   keeps its limits          4            1           0        0
+        surge  2                        20            1           0        0
 
         A class covers at least 95% of each of its kinds' successful runs, with a margin of 20%.
         A kind keeps its existing limits until it has 5 successful runs.
@@ -295,16 +295,16 @@ test "any menu reads back as it was planned" (runs: List<Run>, policy: Policy) w
     options = "--share {policy.share} --margin {policy.margin} --min-runs 1"
     expect rightsize("plan {options} -o m").exit_code == 0
     expect json.try_decode<Menu>(read_file("m") else "")
-      == menus.plan(menus.by_kind(runs), Policy { ..policy, min_runs: 1 }, 3)
+      == menus.plan(menus.by_kind(pairs.join(runs)), Policy { ..policy, min_runs: 1 }, 3)
   })
 }
 
 test "every report can be printed for any history" (runs: List<Run>, policy: Policy) {
-  grouped = menus.by_kind(runs)
+  grouped = menus.by_kind(pairs.join(runs))
   menu = menus.plan(grouped, policy, 2)
   expect reports.history(runs).lines().size == runs.size + 1
   expect reports.plan(menu, grouped).ends_with(".\n")
-  expect reports.replayed(menu, runs).contains("(all)")
+  expect reports.replayed(menu, pairs.join(runs)).contains("(all)")
 }
 
 // Two jobs that were retried at the same time, and one whose second attempt never started.
@@ -360,5 +360,83 @@ test "history lists both attempts, and marks the second" with scenarios {
 
     write_file("h", attempt("flow", "01T08:00", `"succeeded"`, 1, 1, `"limits":{},"retry_of":"z"`))
     expect rightsize("history").stdout.contains("succeeded (retry)")
+  })
+}
+
+test "plan counts a pair once, and puts the margin on top of the limit that it hit" with scenarios {
+  with_tool(() => {
+    write_retried_history()
+    expect rightsize("plan --share 80") == CommandResult {
+      stdout: """
+        class  memory  files  cpu
+        1        120M     64  12s
+
+        kind   class             succeeded  hit a limit  other runs  retried
+        flow   1                         5            0           0        1
+        surge  keeps its limits          0            1           1        1
+
+        A class covers at least 80% of each of its kinds' successful runs, with a margin of 20%.
+        A kind keeps its existing limits until it has 5 successful runs.
+
+        """,
+    }
+
+    expect rightsize("plan --share 100") == CommandResult {
+      stdout: """
+        class  memory  files  cpu
+        1        145M     64  12s
+
+        kind   class             succeeded  hit a limit  other runs  retried
+        flow   1                         5            0           0        1
+        surge  keeps its limits          0            1           1        1
+
+        A class covers at least 100% of each of its kinds' successful runs, with a margin of 20%.
+        A kind keeps its existing limits until it has 5 successful runs.
+
+        """,
+    }
+  })
+}
+
+test "replay lists a pair once, as its second attempt" with scenarios {
+  with_tool(() => {
+    write_retried_history()
+    write_file("m", concat([
+      `{"policy":{"share":95,"margin":20,"min_runs":5},`,
+      `"classes":[{"memory_bytes":125829120,"files":64,"cpu_ms":12000}],`,
+      `"kinds":{"flow":1,"surge":1}}`,
+    ]))
+
+    expect rightsize("replay m") == CommandResult {
+      stdout: """
+        kind   class  fit  would fail  unknown  memory waste  files waste  cpu waste
+        flow   1        4           1        0   90% ->  17%    - ->  84%  - ->  17%
+        surge  1        0           1        1     - ->    -    - ->    -  - ->    -
+        (all)           4           2        1   90% ->  17%    - ->  84%  - ->  17%
+
+        Waste is the share of the limits that went unused, as run -> on this menu, for runs that fit.
+        It leaves out runs with no limit. An unknown run ended without showing what it needed.
+
+        2 runs would have failed:
+        started (UTC)        kind   outcome              why it would fail
+        2027-01-05 08:01:00  surge  interrupted (retry)  memory: needs more than 120M, gets 120M
+        2027-01-05 08:01:00  flow   succeeded (retry)    memory: needs more than 120M, gets 120M
+
+        """,
+    }
+  })
+}
+
+test "each reason comes from the attempt that needed more, or the second in a tie" with scenarios {
+  with_tool(() => {
+    write_menu(`{"memory_bytes":1048576,"files":64,"cpu_ms":1000}`)
+    class = `"limits":{"memory_bytes":104857600,"cpu_ms":4999}`
+    write_file("h", concat([
+      attempt("flow", "01T08:00", `{"at_limit":["memory","cpu"]}`, 95, 4, class + `,"id":"a"`),
+      attempt("flow", "01T08:01", `"succeeded"`, 100, 5, `"limits":{},"retry_of":"a"`),
+    ]))
+
+    why = "memory: needs more than 100M, gets 1M; cpu: needs 5s, gets 1s"
+    expect rightsize("replay m").stdout.ends_with("succeeded (retry)  {why}\n")
   })
 }

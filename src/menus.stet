@@ -3,7 +3,7 @@ import json { Json }
 import ./amounts { Amounts, Limit, Limits, Resource, max_usage }
 import ./classes { Job }
 import ./needs { Policy }
-import ./runs { Run }
+import ./pairs { CountedRun }
 
 // No job could run under a limit of 0.
 pub type Class = Amounts
@@ -38,13 +38,13 @@ pub fn limits_to_apply(class: Amounts?, existing: Limits) -> Limits {
   Limits { memory: Limit.of(memory), files: Limit.of(files), cpu: Limit.of(cpu) }
 }
 
-pub type RunsByKind = Map<Text, List<Run>>
+pub type RunsByKind = Map<Text, List<CountedRun>>
 
-pub fn by_kind(runs: [Run]) -> RunsByKind {
-  claim every run in runs { result.has(run.kind) }
-  claim every kind, group in result { group == runs.filter(run => run.kind == kind) }
+pub fn by_kind(runs: [CountedRun]) -> RunsByKind {
+  claim every run in runs { result.has(run.last.kind) }
+  claim every kind, group in result { group == runs.filter(run => run.last.kind == kind) }
 
-  runs.group_by(run => Text(run.kind))
+  runs.group_by(run => Text(run.last.kind))
 }
 
 pub fn plan(history: RunsByKind, policy: Policy, most_classes: Int) -> Menu {

@@ -1,8 +1,9 @@
 // Works out what one kind of job needs, from its runs.
 import json { Json }
-import ./amounts { Amounts, Usage, mebibyte, ms_per_second, smallest_table }
+import ./amounts { Amounts, Resource, Usage, mebibyte, ms_per_second, smallest_table }
 import ./cover
 import ./nearness { stays_clear }
+import ./pairs { CountedRun }
 import ./replay { is_known_not_to_fit, is_known_to_fit }
 import ./runs { Run }
 
@@ -22,50 +23,71 @@ pub spec fn has_margin(peaks: Amounts, limits: Amounts, margin: Int) -> Bool {
     and peaks.cpu * (100 + margin) <= limits.cpu * 100
 }
 
-pub spec fn has_enough_history(runs: [Run], policy: Policy) -> Bool {
-  runs.count(run => run.outcome is :succeeded) >= policy.min_runs
+pub spec fn has_enough_history(runs: [CountedRun], policy: Policy) -> Bool {
+  runs.count(run => run.last.outcome is :succeeded) >= policy.min_runs
+}
+
+spec fn has_margin_over_hit(run: Run, limits: Amounts, margin: Int, resource: Resource) -> Bool {
+  if run.outcome is :at_limit(hit)
+      and hit.has(resource)
+      and run.limits.get(resource) is some(too_low) {
+    (too_low + 1) * (100 + margin) <= limits.get(resource) * 100
+  } else {
+    true
+  }
 }
 
 // A run isn't covered by limits that it would be recorded as hitting if it ran again.
-pub spec fn covers(run: Run, limits: Amounts, margin: Int) -> Bool {
-  has_margin(run.peaks, limits, margin) and stays_clear(run.peaks, limits)
+spec fn covers_attempt(run: Run, limits: Amounts, margin: Int) -> Bool {
+  has_margin(run.peaks, limits, margin)
+    and stays_clear(run.peaks, limits)
+    and has_margin_over_hit(run, limits, margin, :memory)
+    and has_margin_over_hit(run, limits, margin, :files)
+    and has_margin_over_hit(run, limits, margin, :cpu)
 }
 
-pub spec fn covers_share(runs: [Run], limits: Amounts, policy: Policy) -> Bool {
-  runs.count(run => run.outcome is :succeeded and covers(run, limits, policy.margin)) * 100
-    >= runs.count(run => run.outcome is :succeeded) * policy.share
+pub spec fn covers(run: CountedRun, limits: Amounts, margin: Int) -> Bool {
+  covers_attempt(run.last, limits, margin)
+    and if run.first is some(first) { covers_attempt(first, limits, margin) } else { true }
+}
+
+pub spec fn covers_share(runs: [CountedRun], limits: Amounts, policy: Policy) -> Bool {
+  runs.count(run => run.last.outcome is :succeeded and covers(run, limits, policy.margin)) * 100
+    >= runs.count(run => run.last.outcome is :succeeded) * policy.share
 }
 
 // A run that hit a limit can show that these limits are too low, but never that they're enough.
-spec fn is_evidence(run: Run, limits: Amounts) -> Bool {
-  run.outcome is :succeeded or (run.outcome is :at_limit(_) and is_known_not_to_fit(run, limits))
+spec fn is_evidence(run: CountedRun, limits: Amounts) -> Bool {
+  was_hit =
+    run.last.outcome is :at_limit(_) or (run.first is some(first) and first.outcome is :at_limit(_))
+  run.last.outcome is :succeeded or (was_hit and is_known_not_to_fit(run, limits))
 }
 
 // The harm to avoid is limits that are already known to kill too many of a job's runs.
-pub spec fn spares_share(runs: [Run], limits: Amounts, policy: Policy) -> Bool {
+pub spec fn spares_share(runs: [CountedRun], limits: Amounts, policy: Policy) -> Bool {
   runs.count(run => is_known_to_fit(run, limits)) * 100
     >= runs.count(run => is_evidence(run, limits)) * policy.share
 }
 
-pub spec fn suits(runs: [Run], limits: Amounts, policy: Policy) -> Bool {
+pub spec fn suits(runs: [CountedRun], limits: Amounts, policy: Policy) -> Bool {
   covers_share(runs, limits, policy) and spares_share(runs, limits, policy)
 }
 
 // Returns none if the job has too little history.
-pub fn need(runs: [Run], policy: Policy) -> Amounts? {
+pub fn need(runs: [CountedRun], policy: Policy) -> Amounts? {
   claim (result is not none) == has_enough_history(runs, policy)
   claim if result is some(limits) { suits(runs, limits, policy) }
 
-  successes = runs.filter(run => run.outcome is :succeeded)
+  successes = runs.filter(run => run.is_success())
   if successes.size < policy.min_runs { return none }
 
   for_successes = enough_for_share(successes, policy)
   limits = raised_for_kills(runs, for_successes, policy)
   proof count_in_filter(
     runs,
-    run => run.outcome is :succeeded,
+    run => run.is_success(),
     run => room_for(run, policy.margin).fits_in(for_successes),
-    run => run.outcome is :succeeded and covers(run, limits, policy.margin),
+    run => run.last.outcome is :succeeded and covers(run, limits, policy.margin),
   )
   limits
 }
@@ -73,7 +95,7 @@ pub fn need(runs: [Run], policy: Policy) -> Amounts? {
 // Without this, a job that has outgrown its limit would be sized by the runs that were small enough
 // to survive. A killed run only has a say until the limits have room for it, or it would count
 // toward their share. So once they're raised, the remaining runs are weighed again.
-fn raised_for_kills(runs: [Run], lowest: Amounts, policy: Policy) -> Amounts {
+fn raised_for_kills(runs: [CountedRun], lowest: Amounts, policy: Policy) -> Amounts {
   claim lowest.fits_in(result) and spares_share(runs, result, policy)
 
   var limits = lowest
@@ -100,16 +122,15 @@ fn raised_for_kills(runs: [Run], lowest: Amounts, policy: Policy) -> Amounts {
   }
 }
 
-fn has_a_say(run: Run, limits: Amounts, margin: Margin) -> Bool {
-  run.outcome is :succeeded
-    or (run.outcome is :at_limit(_) and not room_for(run, margin).fits_in(limits))
+fn has_a_say(run: CountedRun, limits: Amounts, margin: Margin) -> Bool {
+  run.is_success() or (run.is_hit() and not room_for(run, margin).fits_in(limits))
 }
 
-spec fn has_room(run: Run, limits: Amounts, margin: Int) -> Bool {
+spec fn has_room(run: CountedRun, limits: Amounts, margin: Int) -> Bool {
   covers(run, limits, margin) and not is_known_not_to_fit(run, limits)
 }
 
-fn enough_for_share(runs: [Run], policy: Policy) -> Amounts {
+fn enough_for_share(runs: [CountedRun], policy: Policy) -> Amounts {
   claim runs.count(run => room_for(run, policy.margin).fits_in(result)) * 100
     >= runs.size * policy.share
 
@@ -117,10 +138,10 @@ fn enough_for_share(runs: [Run], policy: Policy) -> Amounts {
   cover.cheapest(demands, (demands.size * policy.share).ceil_div(100))
 }
 
-fn room_for(run: Run, margin: Margin) -> Amounts {
+fn room_for(run: CountedRun, margin: Margin) -> Amounts {
   claim has_room(run, result, margin)
 
-  padded(run.demand(), margin).join(rounded(nearness.lowest_clear(run.peaks)))
+  padded(run.demand(), margin).join(rounded(nearness.lowest_clear(run.peaks())))
 }
 
 fn padded(usage: Usage, margin: Margin) -> Amounts {
@@ -153,15 +174,15 @@ fn table_for(files: Int) -> Int {
 }
 
 // Limits that suit a job still do when they're raised, as they are for the others in its class.
-pub proof fn more_still_suits(runs: [Run], low: Amounts, high: Amounts, policy: Policy) {
+pub proof fn more_still_suits(runs: [CountedRun], low: Amounts, high: Amounts, policy: Policy) {
   require suits(runs, low, policy), low.fits_in(high)
   claim suits(runs, high, policy)
 
   count_in_step(
     runs,
     runs,
-    run => run.outcome is :succeeded and covers(run, low, policy.margin),
-    run => run.outcome is :succeeded and covers(run, high, policy.margin),
+    run => run.last.outcome is :succeeded and covers(run, low, policy.margin),
+    run => run.last.outcome is :succeeded and covers(run, high, policy.margin),
   )
   count_in_step(runs, runs, run => is_known_to_fit(run, low), run => is_known_to_fit(run, high))
 }

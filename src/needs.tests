@@ -2,7 +2,7 @@ import ./amounts { Limits, max_usage }
 import ./menus
 import ./meter { Meter }
 import ./procfs { Snapshot }
-import ./samples { ended, kills, sized, successes }
+import ./samples { alone, ended, kills, pair, sized, successes }
 
 const usual = Policy { share: 90, margin: 20, min_runs: 5 }
 
@@ -18,7 +18,7 @@ test "only successes count as history" {
     ended(:interrupted, 1),
     ended(:unmeasured, 1),
   ]
-  expect need(successes(4, 100) + kills(50, 200) + copy others[..], usual) is none
+  expect need(successes(4, 100) + kills(50, 200) + others.map(alone), usual) is none
   expect need([], usual) is none
 }
 
@@ -41,6 +41,19 @@ test "runs that were killed at a low limit aren't evidence that a higher one is 
   outgrown = successes(5, 100) + kills(5, 200)
   expect need(kills(90, 50) + outgrown, usual) == sized(241)
   expect need(kills(90, 150) + outgrown, usual) == sized(241)
+}
+
+test "a retried success is one run, and is only covered above the limit that it hit" {
+  retried = pair(kills(1, 200)[0].last, ended(:succeeded, 50))
+  expect need(successes(3, 100) + [retried], usual) is none
+  expect need(successes(4, 100) + [retried], usual) == sized(241)
+  expect need(successes(9, 100) + [retried], usual) == sized(120)
+}
+
+test "a second attempt that fails doesn't hide the limit that the first hit" {
+  retried = pair(kills(1, 200)[0].last, ended(:failed(1), 50))
+  expect need(successes(4, 100) + [retried], usual) is none
+  expect need(successes(5, 100) + [retried], usual) == sized(241)
 }
 
 test "descriptors are rounded up to a whole table" {
@@ -70,10 +83,10 @@ fn script_run(peaks: Usage, limits: Limits) -> Run {
 fn expect_class_to_last(peaks: Usage, margin: Margin) {
   policy = Policy { share: 100, margin, min_runs: 1 }
   first = script_run(peaks, Limits {})
-  class = need([first], policy)
+  class = need([alone(first)], policy)
   again = script_run(peaks, menus.limits_to_apply(class, Limits {}))
   expect again.outcome == :succeeded
-  expect need([first, again], policy) == class
+  expect need([alone(first), alone(again)], policy) == class
 }
 
 test "a script succeeds in the class that was planned for it, and keeps that class" {

@@ -1,6 +1,6 @@
 import ./amounts { Amounts, Limits, mebibyte }
 import ./runs { Outcome }
-import ./samples { ended, kills, pair }
+import ./samples { alone, ended, kills, pair }
 
 test "a pair is a success if its second attempt is, and otherwise a hit if either was" {
   outcomes: List<Outcome> = [
@@ -27,7 +27,7 @@ test "a pair has the higher of each peak, and needed more than any limit that ei
     limits: Limits { cpu: 1000 },
   }
 
-  run = pair(kills(1, 100)[0], second)
+  run = pair(kills(1, 100)[0].last, second)
   expect run.peaks() == Amounts { memory: 90 * mebibyte, files: 7, cpu: 950 }
   expect run.demand() == Amounts { memory: 100 * mebibyte + 1, files: 7, cpu: 1001 }
 }
@@ -44,7 +44,7 @@ fn join_slowly(lines: [Run]) -> List<CountedRun> {
       first = counted.remove(at).last
       counted.push(pair(first, line))
     } else {
-      counted.push(CountedRun { last: line })
+      counted.push(alone(line))
     }
   }
 
@@ -67,6 +67,6 @@ test "a repeated id pairs from the inside out, and a spare second attempt stands
   firsts = [1, 2].map(size => Run { ..ended(:failed(1), size), id: "a" })
   seconds = [3, 4, 5].map(size => Run { ..ended(:succeeded, size), retry_of: "a" })
   expect join(firsts + seconds)
-    == [pair(firsts[1], seconds[0]), pair(firsts[0], seconds[1]), CountedRun { last: seconds[2] }]
+    == [pair(firsts[1], seconds[0]), pair(firsts[0], seconds[1]), alone(seconds[2])]
   expect join(seconds + firsts).size == 5
 }

@@ -3,6 +3,7 @@ import time
 import unicode
 import ./amounts { Amounts, Resource }
 import ./menus { Menu, RunsByKind }
+import ./pairs { CountedRun }
 import ./replay { Summary, Waste }
 import ./runs { Run }
 
@@ -50,13 +51,16 @@ fn class_name(menu: Menu, kind: Str) -> Text {
 }
 
 pub fn plan(menu: Menu, history: RunsByKind) -> Text {
-  var rows: List<List<Text>> = [["kind", "class", "succeeded", "hit a limit", "other runs"]]
+  var rows: List<List<Text>> = [
+    ["kind", "class", "succeeded", "hit a limit", "other runs", "retried"],
+  ]
   for kind in history.keys().sorted() {
     runs = history[kind]
-    successes = runs.count(run => run.outcome is :succeeded)
-    hits = runs.count(run => run.outcome is :at_limit(_))
+    successes = runs.count(run => run.is_success())
+    hits = runs.count(run => run.is_hit())
     others = runs.size - successes - hits
-    rows.push([kind, class_name(menu, kind), "{successes}", "{hits}", "{others}"])
+    retried = runs.count(run => run.first is not none)
+    rows.push([kind, class_name(menu, kind), "{successes}", "{hits}", "{others}", "{retried}"])
   }
 
   policy = menu.policy
@@ -84,15 +88,16 @@ fn summary_row(kind: Str, class: Str, summary: Summary) -> List<Text> {
 }
 
 // Says which limits of its class a run goes over.
-fn excess(run: Run, class: Amounts?) -> Text {
+fn excess(run: CountedRun, class: Amounts?) -> Text {
   limits = class else return "its existing limits are too low"
   over = Resource.all.filter(resource => run.demand().get(resource) > limits.get(resource))
   over
     .map(resource => {
-      amount = if run.limit_hit(resource) is some(limit) {
+      attempt = run.neediest(resource)
+      amount = if attempt.limit_hit(resource) is some(limit) {
         "more than {resource.show(limit)}"
       } else {
-        resource.show(run.peaks.get(resource))
+        resource.show(attempt.peaks.get(resource))
       }
 
       "{resource.name}: needs {amount}, gets {resource.show(limits.get(resource))}"
@@ -100,19 +105,19 @@ fn excess(run: Run, class: Amounts?) -> Text {
     .join("; ")
 }
 
-fn failure_table(failures: [Run], menu: Menu) -> Text {
+fn failure_table(failures: [CountedRun], menu: Menu) -> Text {
   if failures.is_empty() { return "No run is known not to fit.\n" }
 
   var rows: List<List<Text>> = [["started (UTC)", "kind", "outcome", "why it would fail"]]
   for run in failures {
-    why = excess(run, menu.limits_for(run.kind))
-    rows.push([timestamp(run), run.kind, run.describe_outcome(), why])
+    why = excess(run, menu.limits_for(run.last.kind))
+    rows.push([timestamp(run.last), run.last.kind, run.last.describe_outcome(), why])
   }
 
   "{failures.size.with_noun("run", "runs")} would have failed:\n{layout(rows, words_on_left: 4)}"
 }
 
-pub fn replayed(menu: Menu, runs: [Run]) -> Text {
+pub fn replayed(menu: Menu, runs: [CountedRun]) -> Text {
   var rows: List<List<Text>> = [
     ["kind", "class", "fit", "would fail", "unknown", "memory waste", "files waste", "cpu waste"],
   ]

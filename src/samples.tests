@@ -14,15 +14,17 @@ pub fn ended(outcome: Outcome, megabytes: Modest, kind: Kind = "flow") -> Run {
   Run { kind, started: Moment.epoch(), outcome, peaks, limits: Limits {} }
 }
 
-pub fn successes(count: Size, megabytes: Modest, kind: Kind = "flow") -> List<Run> {
-  List.filled(count, ended(:succeeded, megabytes, kind))
+pub fn successes(count: Size, megabytes: Modest, kind: Kind = "flow") -> List<CountedRun> {
+  List.filled(count, alone(ended(:succeeded, megabytes, kind)))
 }
 
 // Runs that hit a limit on memory, and were last seen a little below it.
-pub fn kills(count: Size, megabytes: Modest, kind: Kind = "flow") -> List<Run> {
+pub fn kills(count: Size, megabytes: Modest, kind: Kind = "flow") -> List<CountedRun> {
   run = ended(:at_limit([:memory]), megabytes * 9 / 10, kind)
-  List.filled(count, Run { ..run, limits: Limits { memory: megabytes * mebibyte } })
+  List.filled(count, alone(Run { ..run, limits: Limits { memory: megabytes * mebibyte } }))
 }
+
+pub fn alone(run: Run) -> CountedRun { CountedRun { last: run } }
 
 pub fn pair(first: Run, second: Run) -> CountedRun {
   CountedRun { last: second, first: Frozen.of(first) }

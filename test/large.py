@@ -17,19 +17,31 @@ FIELDS = {"memory": "memory_bytes", "files": "files", "cpu": "cpu_ms"}
 
 rng = random.Random(1)
 sizes = [{field: limit / 2 ** rng.uniform(2, 10) for field, limit in EXISTING.items()} for _ in range(KINDS)]
-runs = []
-for _ in range(RUNS):
+
+
+def attempt(kind, weights):
     started = datetime.datetime(2027, 1, 1) + datetime.timedelta(seconds=rng.randrange(10**7))
-    kind = int(KINDS * rng.random() ** 3)
     peaks = {field: min(int(size * rng.lognormvariate(0, 0.3)), EXISTING[field]) for field, size in sizes[kind].items()}
-    limits, outcome = dict(EXISTING), rng.choices(["succeeded", {"failed": 1}, "hit"], [94, 3, 3])[0]
+    limits, outcome = dict(EXISTING), rng.choices(["succeeded", {"failed": 1}, "hit"], weights)[0]
     if outcome == "hit":
         resource = rng.choice(list(FIELDS))
         outcome, limits[FIELDS[resource]] = {"at_limit": [resource]}, peaks[FIELDS[resource]]
-    runs.append({"kind": f"k{kind}", "started": f"{started.isoformat()}Z", "outcome": outcome, "peaks": peaks, "limits": limits})
+    return {"kind": f"k{kind}", "started": f"{started.isoformat()}Z", "outcome": outcome, "peaks": peaks, "limits": limits}
+
+
+# Each run is its last attempt, with a list of them all. A first attempt's line may be far above the second's.
+runs, lines = [], []
+for at in range(RUNS):
+    kind = int(KINDS * rng.random() ** 3)
+    attempts = [attempt(kind, [94, 3, 3])]
+    if rng.random() < 0.1:
+        attempts = [attempt(kind, [0, 1, 1]) | {"id": str(at)}, attempts[0] | {"retry_of": str(at)}]
+        lines.append((at - rng.randrange(1, 1000), attempts[0]))
+    lines.append((at, attempts[-1]))
+    runs.append(attempts[-1] | {"attempts": attempts})
 
 with open("h", "w") as file:
-    file.writelines(json.dumps(run) + "\n" for run in runs)
+    file.writelines(json.dumps(line) + "\n" for _, line in sorted(lines, key=lambda each: each[0]))
 
 
 def rightsize(arguments):
@@ -39,8 +51,8 @@ def rightsize(arguments):
     return output.splitlines()
 
 
-assert len(rightsize("history")) == RUNS + 1
-rightsize(f"plan --share {SHARE} --margin {MARGIN} --min-runs {MIN_RUNS} --classes {CLASSES} -o menu")
+assert len(rightsize("history")) == len(lines) + 1
+planned = rightsize(f"plan --share {SHARE} --margin {MARGIN} --min-runs {MIN_RUNS} --classes {CLASSES} -o menu")
 with open("menu") as file:
     menu = json.load(file)
 assert len(menu["classes"]) <= CLASSES
@@ -50,10 +62,28 @@ def class_of(kind):
     return menu["classes"][menu["kinds"][kind] - 1] if kind in menu["kinds"] else None
 
 
+def hits(line):
+    return [FIELDS[name] for name in line["outcome"]["at_limit"]] if "at_limit" in line["outcome"] else []
+
+
+def need(lines):
+    return {f: max(max(line["peaks"][f], line["limits"][f] + 1 if f in hits(line) else 0) for line in lines) for f in EXISTING}
+
+
+# The columns are succeeded, hit a limit, other runs and retried.
+counts = collections.defaultdict(lambda: [0, 0, 0, 0])
+for run in runs:
+    column = 0 if run["outcome"] == "succeeded" else 1 if any(map(hits, run["attempts"])) else 2
+    counts[run["kind"]][column] += 1
+    counts[run["kind"]][3] += len(run["attempts"]) - 1
+
+rows = [line.split() for line in planned[planned.index("") + 2 : -3]]
+assert [(row[0], list(map(int, row[-4:]))) for row in rows] == sorted(counts.items())
+
 successes = collections.defaultdict(list)
 for run in runs:
     if run["outcome"] == "succeeded":
-        successes[run["kind"]].append(run["peaks"])
+        successes[run["kind"]].append(need(run["attempts"]))
 
 assert set(menu["kinds"]) == {kind for kind, peaks in successes.items() if len(peaks) >= MIN_RUNS}
 for kind in menu["kinds"]:
@@ -63,9 +93,9 @@ for kind in menu["kinds"]:
 
 
 def would_fail(run):
-    hit = [FIELDS[name] for name in run["outcome"]["at_limit"]] if "at_limit" in run["outcome"] else []
+    needed = need(run["attempts"] if class_of(run["kind"]) else [run])
     limits = class_of(run["kind"]) or run["limits"]
-    return any(run["peaks"][f] > limits[f] for f in limits) or any(limits[f] <= run["limits"][f] for f in hit)
+    return any(needed[f] > limits[f] for f in limits)
 
 
 rows = [line.replace("keeps its limits", "-").split() for line in rightsize("replay menu")]

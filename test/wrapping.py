@@ -184,7 +184,7 @@ def test_a_warning_does_not_hide_a_hit_from_a_plan_or_a_replay():
     _, done = run(shell(warned + "echo solved", []), "--memory", "1G", "--cpu", "1h", outcome="interrupted")
     assert (done.stdout, done.stderr) == (b"solved\n", b""), done
 
-    assert b"job   keeps its limits          0            2           1\n" in rightsize("plan", "-o", "menu")
+    assert b"job   keeps its limits          0            2           1        0\n" in rightsize("plan", "-o", "menu")
     assert b"2 runs would have failed" in rightsize("replay", "menu")
 
 
