@@ -24,7 +24,8 @@ pub const passed_signals: List<unix.SignalKind> = unix.SignalKind.all.filter(sig
   signal.can_be_received and signal is not :chld | :cont | :tstp | :winch
 })
 
-pub data Finished { run: Run, ending: Ending }
+// `was_signaled` is true if the wrapper got a signal, which the outcome of a hit doesn't show.
+pub data Finished { run: Run, ending: Ending, was_signaled: Bool }
 
 // Any signals that follow it wait in the queue, and are passed on with it.
 data HeldSignal { first: unix.SignalKind, until: MonotonicTime }
@@ -190,5 +191,6 @@ pub fn run(
     :gone | :timed_out => panic("the job has ended, and nothing else waits for it")
   }
 
-  Finished { run: watcher.meter.finish(kind, started, ending), ending }
+  was_signaled = watcher.meter.was_interrupted
+  Finished { run: watcher.meter.finish(kind, started, ending), ending, was_signaled }
 }

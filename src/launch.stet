@@ -1,4 +1,5 @@
 // Starts a job under its limits, with as much as possible of what the wrapper inherited.
+import error
 import exec
 import system
 import unix
@@ -16,10 +17,31 @@ table kernel_name(resource: Resource) -> unix.Resource {
   :cpu    => :cpu
 }
 
+// The limits that a job gets if it asks for none, and the most that it can get.
+pub data Inherited { soft: Limits, hard: Limits }
+
+pub fn inherited() -> Inherited {
+  // Stet raises this program's soft limit on descriptors, so only a child shows the original.
+  answer = exec.run(exec.any_program("/bin/cat", ["/proc/self/limits"]), timeout: 30s)
+  shown = answer.output_if_ok() else fail error.other("can't read the limits that it inherits")
+  hard = Limits {
+    memory: Limit.of(hard_limit(:memory)),
+    files: Limit.of(hard_limit(:files)),
+    cpu: Limit.of(i128(hard_limit(:cpu)) * ms_per_second),
+  }
+
+  Inherited { soft: procfs.parse_limits(shown), hard }
+}
+
+fn hard_limit(name: unix.Resource) -> Int {
+  :ok(_, hard) = Process.resource_limit(name) else panic("Linux has all three limits")
+  hard
+}
+
 // A job is held to a hard limit that it inherits, even if it asks for more.
 fn kernel_limit(resource: Resource, limit: Limit) -> exec.ResourceLimit {
   name = kernel_name(resource)
-  :ok(_, ceiling) = Process.resource_limit(name) else panic("Linux has all three limits")
+  ceiling = hard_limit(name)
   (soft, grace) = if resource is :cpu {
     (limit.ceil_div(ms_per_second), cpu_grace)
   } else {

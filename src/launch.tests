@@ -26,3 +26,12 @@ test "a job still runs, with a warning, if env is too old" {
   expect Log.lines
     == ["rightsize: the job won't ignore PIPE, since that takes GNU env 8.31 or later"]
 }
+
+test "the soft limits that a job inherits are a child's, and not the wrapper's" {
+  Process.limits[:files] = (500, 500)
+  Process.limits[:cpu] = (7, 9)
+  shown = "Max cpu time 7 9\nMax open files 300 500\nMax address space unlimited unlimited\n"
+  Exec.register("/bin/cat", Script { steps: [:stdout(shown)] })
+  expect inherited()
+    == Inherited { soft: Limits { files: 300, cpu: 7000 }, hard: Limits { files: 500, cpu: 9000 } }
+}

@@ -42,7 +42,7 @@ pub type Meter {
   has_helpers: Bool = false,
   sightings: Int = 0,
   has_gap: Bool = false,
-  was_interrupted: Bool = false,
+  pub readonly was_interrupted: Bool = false,
 }
   // Nothing that's seen later lowers a peak, or turns a doubtful run back into a success.
   claim every method { (old @seen).fits_in(@seen) }

@@ -117,7 +117,7 @@ fn signal_set(pid: Int, label: Str) -> List<unix.SignalKind> {
   unix.SignalKind.all.filter(signal => ((bits >> (signal.number - 1)) & 1) == 1)
 }
 
-fn parse_limits(contents: [u8]) -> Limits {
+pub fn parse_limits(contents: [u8]) -> Limits {
   Limits {
     memory: soft_limit(contents, "Max address space", 1),
     files: soft_limit(contents, "Max open files", 1),
