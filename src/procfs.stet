@@ -106,6 +106,10 @@ fn parse_cpu(stat: [u8]) -> Int {
 
 pub fn group(pid: Int) -> Int { number(stat_field(io.read("/proc/{pid}/stat"), 5)) }
 
+pub fn input_offset(pid: Int) -> Size {
+  number(field(io.read("/proc/{pid}/fdinfo/0"), "pos:") else fail unexpected())
+}
+
 pub fn pending_signals(pid: Int) -> List<unix.SignalKind> { signal_set(pid, "ShdPnd:") }
 pub fn ignored_signals(pid: Int) -> List<unix.SignalKind> { signal_set(pid, "SigIgn:") }
 
