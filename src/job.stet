@@ -153,13 +153,20 @@ fn Watcher.watch_leftovers(edit self) {
   }
 }
 
-// `signals` has to be receiving `passed_signals`.
+pub fn fail_if_signaled(signals: sockets.SignalQueue) {
+  if signals.next(wait: 0s) is some(signal) {
+    fail error.other("the wrapper got SIG{signal.name.upper_ascii()}")
+  }
+}
+
+// `signals` has to be receiving `passed_signals`. A retry doesn't start if one has come.
 pub fn run(
   kind: Kind,
   program: Setting,
   arguments: [Text],
   limits: Limits,
   signals: sockets.SignalQueue,
+  is_retry: Bool = false,
 ) -> Finished {
   // Any look may find a process gone because of a signal, so signals are read after the last one.
   claim after Watcher.sample(_) returned _ { sockets.SignalQueue.next called }
@@ -170,7 +177,7 @@ pub fn run(
 
   started = Clock.now().round_down(1s)
   launched = Clock.monotonic()
-  child = launch.start(program, arguments, limits)
+  child = launch.start(program, arguments, limits, () => if is_retry { fail_if_signaled(signals) })
   var watcher = Watcher {
     meter: Meter.new(),
     main: Exec.pid(child),

@@ -75,3 +75,17 @@ test "a signal is held for 20 ms, however long the pause between looks" {
 
   expect Exec.signals == [:usr1]
 }
+
+test "a signal while a launch is being prepared calls off a retry, and no other start" {
+  is_retry = each(false, true)
+  show(Process.pid(), 1)
+  Fs.files["/proc/{Process.pid()}/status"] = concat(["SigIgn:\t0000000000001000\n"])
+  Exec.register("/usr/bin/env", Script { code: 125, steps: [:sleep(2s)] })
+  Exec.register("sim", Script {})
+  Signals.after(1s, each(passed_signals))
+  sockets.receive_signals(passed_signals, signals => {
+    _ = run("flow", "sim", [], Limits {}, signals, is_retry) catch _ {}
+  })
+
+  expect Exec.calls.has(["sim"]) == not is_retry
+}

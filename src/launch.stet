@@ -11,6 +11,15 @@ const reset_signals: List<unix.SignalKind> = [:pipe, :xfsz]
 
 pub type NotStarted = not_runnable | failed(system.FsError)
 
+pub NotStarted is Shown {
+  fn text(self) -> LogLine {
+    match self {
+      :not_runnable => "it isn't a program"
+      :failed(cause) => "{cause}"
+    }
+  }
+}
+
 table kernel_name(resource: Resource) -> unix.Resource {
   :memory => :memory
   :files  => :files
@@ -96,7 +105,13 @@ fn through_env(options: [Text], program: Setting, arguments: [Text]) -> Command 
   exec.any_program("/usr/bin/env", words)
 }
 
-pub fn start(program: Setting, arguments: [Text], limits: Limits) -> exec.Child {
+// `last_check` is called once all is ready, and can fail to call the start off.
+pub fn start<E>(
+  program: Setting,
+  arguments: [Text],
+  limits: Limits,
+  last_check: fn() fails E,
+) -> exec.Child {
   options = exec.Start {
     input: :inherit,
     output: :inherit,
@@ -106,7 +121,9 @@ pub fn start(program: Setting, arguments: [Text], limits: Limits) -> exec.Child 
     limits: Resource.all.filter_map(resource => kernel_limit(resource, try limits.get(resource))),
   }
 
-  var attempt = exec.start(command_for(program, arguments), options)
+  command = command_for(program, arguments)
+  last_check()
+  var attempt = exec.start(command, options)
 
   // Like a shell, env gives a script with no #! line to sh.
   if attempt is :not_runnable {

@@ -9,7 +9,7 @@ with Process = FakeProcess.new(), Fs, Disk, FileInfo, FileControl = FakeDisk.new
 fn started_ignoring(mask: Str) -> List<Text> {
   Fs.files["/proc/{Process.pid()}/status"] = concat(["SigIgn:\t{mask}\n"])
   Exec.register("sim", Script {})
-  _ = start("sim", ["-n"], Limits {})
+  _ = start("sim", ["-n"], Limits {}, () => {})
   Exec.calls.last() else []
 }
 

@@ -7,14 +7,18 @@ import settings
 import sockets
 import system
 import unix
+import uuid
 import ./amounts { Limit, Limits, max_usage }
 import ./history
+import ./input
 import ./job
 import ./launch
 import ./menus { Menu }
+import ./meter { Ending }
 import ./needs { Margin, MinRuns, Policy, Share }
 import ./pairs
 import ./reports
+import ./retry
 import ./runs { Kind, Run }
 
 // Records what recurring jobs really use, and derives a few limit classes that fit them.
@@ -32,11 +36,12 @@ type Command =
   | replay(menu: cli.File)  // show how the recorded runs would go under a menu
 
 data RunOptions {
-  kind: Kind,         // which recurring job this is
-  menu: cli.File?,    // a menu from plan, whose class for this kind replaces the existing limits
+  kind: Kind,  // which recurring job this is
+  menu: cli.File?,  // a menu from plan, whose class for this kind replaces the existing limits
   memory: ByteSize?,  // its existing limit on address space, such as 8G
   files: FileCount?,  // its existing limit on open descriptors
-  cpu: CpuTime?,      // its existing limit on processor time, such as 2h
+  cpu: CpuTime?,  // its existing limit on processor time, such as 2h
+  retry: Bool,  // if it fails in its class, run it once more with at least its existing limits
 }
 
 RunOptions is cli.Cli {
@@ -140,30 +145,33 @@ fn run_job(path: Path, program: cli.Setting, arguments: [Text], options: RunOpti
     succeeds and result == finished.ending.exit_code()
   }
 
+  mark = if options.retry { input.mark() } else { none }
   menu = if options.menu is some(file) { load_menu(file.path()) } else { none }
   class = menu?.limits_for(options.kind)
   limits = menus.limits_to_apply(class, options.existing_limits())
   history.prepare(path)
 
-  // Signals are held until the run is recorded.
+  // Signals are held until the last attempt is recorded.
   ending = sockets.receive_signals(job.passed_signals, signals => {
-    finished = job.run(options.kind, program.setting(), arguments, limits, signals)
-    if class is not none and finished.run.outcome is :failed(_) | :killed(_) {
+    first = job.run(options.kind, program.setting(), arguments, limits, signals)
+    if class is not none
+        and mark is some(start)
+        and limits_for_retry(first, limits, options) is some(raised) {
+      second = run_again(path, program, arguments, first.run, raised, start, signals)
+      return second else first.ending
+    }
+
+    if class is not none and first.run.outcome is :failed(_) | :killed(_) {
       // A refused allocation can look like any other failure.
       warn(
         "{options.kind} failed in its class. If it needs more, run it without --menu and plan again"
       )
     }
 
-    record(path, finished.run)
-    finished.ending
+    _ = record(path, first.run)
+    first.ending
   }) catch launch.NotStarted(e) {
-    reason = match e {
-      :not_runnable => "it isn't a program"
-      :failed(cause) => "{cause}"
-    }
-
-    warn("can't run {program.text()}: {reason}")
+    warn("can't run {program.text()}: {e}")
     return if e is :failed(:missing) { not_found } else { cannot_run }
   }
 
@@ -172,11 +180,60 @@ fn run_job(path: Path, program: cli.Setting, arguments: [Text], options: RunOpti
   ending.exit_code()
 }
 
-fn record(path: Path, run: Run) {
+// Returns none if there's to be no second attempt.
+fn limits_for_retry(first: job.Finished, class: Limits, options: RunOptions) -> Limits? {
+  if retry.is_final(first) { return none }
+  inherited = launch.inherited() catch e {
+    warn_not_retried(options.kind, "{e}")
+    return none
+  }
+
+  retry.second_limits(first.run.outcome, class, options.existing_limits(), inherited)
+}
+
+// Records the first attempt, and then makes and records the second. Returns none if it didn't
+// start.
+fn run_again(
+  path: Path,
+  program: cli.Setting,
+  arguments: [Text],
+  first: Run,
+  limits: Limits,
+  mark: input.Mark,
+  signals: sockets.SignalQueue,
+) -> Ending? {
+  id = "{uuid.v4(Random.bytes(16))}"
+  second = {
+    // By itself, the second attempt's line would hide any limit that the first hit.
+    if not record(path, Run { ..first, id }) { fail error.other("the first isn't recorded") }
+    job.fail_if_signaled(signals)
+    mark.restore()
+    warn("{first.kind} failed in its class, so running it again with more room")
+    job.run(first.kind, program.setting(), arguments, limits, signals, is_retry: true)
+  } catch e {
+    warn_not_retried(first.kind, "{e}")
+    return none
+  }
+
+  _ = record(path, Run { ..second.run, retry_of: id })
+  second.ending
+}
+
+fn warn_not_retried(kind: Kind, reason: Str) {
+  warn("can't start a second attempt at {kind}: {reason}")
+}
+
+// Returns false if the run couldn't be recorded.
+fn record(path: Path, run: Run) -> Bool {
   if run.outcome is :at_limit(_) { warn("{run.kind} {run.outcome.describe()}") }
 
   // The job's work is done whether or not it's recorded, so its exit code stands.
-  history.record(path, run) catch e { warn("this run wasn't recorded: {e}") }
+  history.record(path, run) catch e {
+    warn("this run wasn't recorded: {e}")
+    return false
+  }
+
+  true
 }
 
 fn list_runs(path: Path, kind: Kind?) {

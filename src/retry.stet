@@ -3,6 +3,7 @@ import unix
 import ./amounts { Limit, Limits, Resource, max_usage, ms_per_second }
 import ./job { Finished }
 import ./launch { Inherited }
+import ./runs { Outcome }
 
 // The soft limit that a job really starts with, if it asks for these. No limit is highest.
 fn granted(asked: Limits, inherited: Inherited, resource: Resource) -> Int {
@@ -18,17 +19,21 @@ fn was_stopped(first: Finished) -> Bool {
     or (signal is :kill and first.run.outcome is not :at_limit(_))
 }
 
-// Returns none if there's to be no second attempt. `existing` has the limits on the command line.
+// Whether the first attempt's ending rules out a second, whatever the limits are.
+pub fn is_final(first: Finished) -> Bool {
+  first.ending == :exited(0) or first.was_signaled or was_stopped(first)
+}
+
+// Returns none if they wouldn't help a job whose first attempt had this outcome. `existing` has the
+// limits on the command line.
 pub fn second_limits(
-  first: Finished,
+  first: Outcome,
   class: Limits,
   existing: Limits,
   inherited: Inherited,
 ) -> Limits? {
-  if first.ending == :exited(0) or first.was_signaled or was_stopped(first) { return none }
-
   would_help = Resource.all.any(resource => {
-    is_wanted = if first.run.outcome is :at_limit(hit) { hit.has(resource) } else { true }
+    is_wanted = if first is :at_limit(hit) { hit.has(resource) } else { true }
     is_wanted and granted(existing, inherited, resource) > granted(class, inherited, resource)
   })
 

@@ -1,5 +1,4 @@
 import ./meter { Ending }
-import ./runs { Outcome }
 import ./samples { ended }
 
 const usual_class = Limits { memory: 100, files: 64, cpu: 1500 }
@@ -14,7 +13,8 @@ fn is_retried(
   existing: Limits = Limits {},
   inherited: Inherited = unlimited,
 ) -> Bool {
-  second_limits(first, usual_class, existing, inherited) is not none
+  not is_final(first)
+    and second_limits(first.run.outcome, usual_class, existing, inherited) is not none
 }
 
 test "every exit code is retried, but for 0 and those of a job that was stopped" {
@@ -38,12 +38,11 @@ test "a signal to the wrapper rules out a second attempt, even after a hit" {
 }
 
 test "each limit is the higher of the class's and the existing one, which may be inherited" {
-  first = finished(:exited(1))
-  expect second_limits(first, usual_class, Limits { memory: 200, files: 32 }, unlimited)
+  expect second_limits(:failed(1), usual_class, Limits { memory: 200, files: 32 }, unlimited)
     == Limits { memory: 200, files: 64 }
 
   inherited = Inherited { ..unlimited, soft: Limits { memory: 50, files: 1024, cpu: 9000 } }
-  expect second_limits(first, usual_class, Limits { cpu: 1000 }, inherited)
+  expect second_limits(:failed(1), usual_class, Limits { cpu: 1000 }, inherited)
     == Limits { memory: 100, cpu: 1500 }
 }
 
