@@ -52,3 +52,4 @@ Rules 1 and 2 go by what /proc shows, since jobs aren't traced. README.md says w
 - A line with `"retry_of"` pairs with the nearest earlier unpaired line of its kind with that id. So no line is in two pairs, even if it has both fields. A replay shows " (retry)" wherever `history` does, with or without a partner.
 - A pair is one run, in its second attempt's place. It's a success if the second attempt is, and otherwise a hit if either was. It has the higher of each peak, and needed those and more than any limit that either hit. The margin goes on top of that need.
 - For a kind with no class, a replay goes by a pair's second attempt alone, for its waste too.
+- A helper that the first attempt left running isn't stopped. It and its descendants are no part of the second attempt, unless one is started and orphaned between two looks.

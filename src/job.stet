@@ -35,14 +35,31 @@ type Watcher {
   main: Int,
   // The children that this process had before the job, such as a shell's `>(tee log)`.
   bystanders: Set<Int>,
+  is_retry: Bool,
   witness: Witness,
   held: HeldSignal? = none,
   last_sample_began: MonotonicTime,
 }
 
+// Those of these processes that are still there, and their descendants.
+fn families(take waiting: List<Int>) -> Set<Int> {
+  var found = Set<Int>()
+  while waiting.pop() is some(pid) {
+    // One that can't be read is still there, though its children are unknown.
+    process = (procfs.snapshot(pid) catch _ { procfs.Snapshot {} }) else continue
+    if found.add(pid) { waiting.extend(process.children) }
+  }
+
+  found
+}
+
 // Shows the meter each of the job's processes. Returns true if any is still running.
 fn Watcher.sample(edit self) -> Bool {
   since = replace(edit @last_sample_began, Clock.monotonic())
+
+  // What the first attempt left running may leave orphans, which would pass for this one's.
+  if @is_retry { @bystanders = families(@bystanders.keys()) }
+
   var waiting: List<Int> = [Process.pid()]
   var visited = copy @bystanders, is_running = false
   while waiting.pop() is some(pid) {
@@ -182,6 +199,7 @@ pub fn run(
     meter: Meter.new(),
     main: Exec.pid(child),
     bystanders: Set.of(me.children),
+    is_retry,
     witness: Witness.new(),
     last_sample_began: launched,
   }

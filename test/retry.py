@@ -210,6 +210,23 @@ def test_a_first_attempt_that_cannot_be_recorded_is_the_last():
     assert (done.returncode, done.stdout) == (3, b"once\n") and done.stderr.endswith(b"the first isn't recorded\n"), done
 
 
+def test_what_the_first_attempt_left_running_is_no_part_of_the_second():
+    start_afresh()
+    # The leftover starts a process during the second attempt, and then leaves it to the wrapper.
+    leftover = python("""
+while not os.path.exists("second"): time.sleep(0.01)
+if os.fork():
+    time.sleep(0.5)
+    os._exit(0)
+block = mmap.mmap(-1, 60 << 20)
+time.sleep(1)
+open("done", "w")
+""")
+    job = shell(f'if {IS_FIRST}; then "$@" & exit 3; fi; : > second; until [ -e done ]; do sleep 0.1; done', leftover)
+    run(job, code=0, attempts=2)
+    assert history()[-1]["peaks"]["memory_bytes"] < 60 * M, history()
+
+
 def test_jobs_that_are_retried_together_each_count_once():
     start_afresh()
     job = shell(f"sleep 0.2; {IS_FIRST} && exit 3; exit 4", [])
