@@ -187,6 +187,7 @@ pub fn run(
 ) -> Finished {
   // Any look may find a process gone because of a signal, so signals are read after the last one.
   claim after Watcher.sample(_) returned _ { sockets.SignalQueue.next called }
+  claim if is_retry and succeeds { fail_if_signaled returned _ }
 
   // A helper whose parent exits then stays below this process, where it's still sampled.
   if Exec.adopt_orphans() is :failed(reason) { fail error.other("can't watch a job: {reason}") }

@@ -123,14 +123,26 @@ fn RunOptions.existing_limits(self) -> Limits {
   Limits { memory: @memory?.bytes, files: @files, cpu: @cpu?.ms() }
 }
 
+spec fn is_line_for(line: Run, run: Run) -> Bool {
+  line == Run { ..run, id: line.id, retry_of: line.retry_of }
+}
+
+spec fn is_handed_over(run: Run) -> Bool {
+  (any history.record(_, line) returned _ { is_line_for(line, run) })
+    or (any history.record(_, line) failed _ { is_line_for(line, run) })
+}
+
 fn run_job(path: Path, program: cli.Setting, arguments: [Text], options: RunOptions) -> u8 {
-  claim job.run.calls.size <= 1
+  claim job.run.calls.size <= if options.retry { 2 } else { 1 }
   claim if succeeds { job.run called }
+  claim before job.run(kind, _, words, _, _, is_retry) {
+    kind == options.kind and words == arguments and is_retry == (job.run called)
+  }
 
   // A job starts under its kind's class on the menu that was named, or else its existing limits.
-  claim before job.run(kind, _, _, applied, _) {
-    kind == options.kind
-      and if options.menu is none {
+  claim before job.run(kind, _, _, applied, _, is_retry) {
+    is_retry
+      or if options.menu is none {
         applied == options.existing_limits()
       } else {
         any load_menu(_) returned loaded {
@@ -139,10 +151,32 @@ fn run_job(path: Path, program: cli.Setting, arguments: [Text], options: RunOpti
       }
   }
 
-  // Once a job has run, its run is handed to the history, and its exit code is this program's.
-  claim after job.run(_, _, _, _, _) returned finished { history.record(_, finished.run) called }
-  claim every job.run(_, _, _, _, _) returned finished {
-    succeeds and result == finished.ending.exit_code()
+  // It's never started again after it exited with 0 or was stopped, nor with a lower limit.
+  claim before job.run(_, _, _, raised, _, _) {
+    every job.run(_, _, _, applied, _, _) returned first {
+      not retry.must_not_repeat(first) and any launch.inherited() returned inherited {
+        retry.is_no_lower(raised, applied, inherited)
+      }
+    }
+  }
+
+  // Between the attempts, the first is recorded and the input is put back.
+  claim before job.run(_, _, _, _, _, _) {
+    after job.run(_, _, _, _, _, _) returned _ {
+      history.record returned _ and input.Mark.restore returned _
+    }
+  }
+
+  // Each attempt is handed to the history, and the last one's exit code is this program's.
+  claim after job.run(_, _, _, _, _, _) returned finished { is_handed_over(finished.run) }
+  claim if not options.retry {
+    after job.run(_, _, _, _, _, _) returned finished { history.record(_, finished.run) called }
+  }
+
+  claim every job.run(_, _, _, _, _, is_retry) returned finished {
+    succeeds
+      and (result == finished.ending.exit_code()
+        or (not is_retry and job.run(is_retry: true) returned _))
   }
 
   mark = if options.retry { input.mark() } else { none }

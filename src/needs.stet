@@ -158,6 +158,8 @@ fn with_margin(amount: Int, margin: Margin) -> Int { (amount * (100 + margin)).c
 
 // Rounds up to whole mebibytes, tables and seconds.
 fn rounded(amounts: Amounts) -> Amounts {
+  claim amounts.fits_in(result)
+
   Amounts {
     memory: amounts.memory.round_up(mebibyte),
     files: table_for(amounts.files),
