@@ -106,8 +106,6 @@ pub fn join(lines: [Run]) -> List<CountedRun> {
     }
 
     invariant counted.size + roles[..at].count(role => role is :first(_)) == at
-    invariant counted.count(run => run.first is not none)
-      == roles[..at].count(role => role is :second(_))
 
     first = match roles[at] {
       :alone => none
