@@ -30,7 +30,26 @@ You can edit both files by hand. Every class needs all three of its limits: a me
 
 A signal to the wrapper, such as a scheduler's warning or Ctrl-C, reaches the job. The run is still judged by its peaks and its ending, as if the wrapper had got no signal. If that makes it a hit, it's recorded and reported as one. Otherwise it's "interrupted", even if it exits with 0. So a job that's killed by Ctrl-C within 10% of a limit has hit it, like any other that fails there.
 
-`run` exits as its job does. If the job never started, it exits with 125 for a menu or history that it can't use, 126 for a program that can't be run, and 127 for one that's missing. The other commands exit with 1 if they fail. A wrong command line is 2.
+`run` exits as its job does. If the job never started, it exits with 125 for a menu, history or standard input that it can't use, 126 for a program that can't be run, and 127 for one that's missing. The other commands exit with 1 if they fail. A wrong command line is 2.
+
+## A second attempt
+A job can outgrow its class. If it's safe to repeat, add `--retry`:
+
+    rightsize run --kind flow --menu menu.json --retry --memory 8G --files 4096 --cpu 2h -- python3 -c 'x = bytes(300 << 20)' < /dev/null
+
+If the job fails in its class, the wrapper records that, says "running it again", and starts it once more, with the same arguments, environment and streams. Each limit is then the higher of the class's and the existing one, which is the inherited one if the `run` line gives none. `run` exits as the last attempt does. If the second can't start, or the first can't be recorded, it says so and exits as the first did.
+
+**Nothing that the first attempt wrote is undone.** Its files and output stay, and the second attempt's output follows. A helper that it left running isn't stopped either, and may go on reading and writing.
+
+There's no second attempt if:
+- The job had no class, or exited with 0, even after hitting a limit.
+- The wrapper got a signal that it passes on, even just a warning.
+- The job was stopped: by SIGHUP, SIGINT, SIGQUIT, SIGPIPE or SIGTERM, or by SIGKILL without hitting a limit. Exiting with 128 plus the signal's number counts the same.
+- It would get no more of any resource, after rounding and inherited hard limits. If it hit limits, it has to get more of one of those.
+
+Standard input that's a file is put back where it stood before the first attempt. If the file was already partly read, or is open for writing too, that takes /usr/bin/perl, and without it the second attempt can't start. A terminal or other device is left alone. With a pipe or a socket there, `--retry` is always refused with 125, so redirect the input from a file, or add `< /dev/null`.
+
+Each attempt has its own line of history. The first has an `"id"`, and the second has that text as `"retry_of"` and is listed with "(retry)". `plan` and `replay` count the pair as one run, and `plan` shows how many there are under `retried`. A pair is a success if its second attempt is, and otherwise a hit if either was. It needed the higher of each peak, and more than any limit that either attempt hit. For a kind with no class, a replay goes by the second attempt alone.
 
 ## What it can miss
 It goes by what /proc shows, and doesn't trace jobs.
@@ -46,10 +65,13 @@ It goes by what /proc shows, and doesn't trace jobs.
 ## What's proved
 **The proofs about classes stop at the recorded peaks and outcomes.** Nothing proves that those are what a job really used, or how it really ended. If a peak was missed, a class can be too small for every run of the job, with all of this still true.
 
-For any list of recorded runs, and any options:
-- Each kind's class covers at least the requested share of its successful runs, in all three resources at once, with the margin on top. Those runs' peaks are also too far below the class to be taken for hitting it.
-- A kind gets a class exactly when it has enough successful runs. Runs that hit a limit, or ended any other way, don't count toward that.
-- A run that hit a limit can count against a class, and never for it. Of a kind's successful runs, together with those that hit a limit and are known not to fit its class, the requested share are successes that fit. A run that hit a limit is known not to fit that limit, or any lower one.
+For any lines of history:
+- Every line is in a run that's counted, and there's one run fewer than lines for each pair. A pair's lines have the same kind and id, and no line is left to count alone after a lone one that it's a retry of. That the nearest of several partners is chosen, and a pair's place in the order, are only tested.
+
+For any list of such runs, and any options:
+- Each kind's class covers at least the requested share of its successful runs, in all three resources at once, with the margin on top. Those runs' peaks are also too far below the class to be taken for hitting it. A pair is only covered if both attempts are, with the margin on top of any limit that was hit.
+- A kind gets a class exactly when it has enough successful runs. Runs that hit a limit, or ended any other way, don't count toward that. A pair is one success if its second attempt is.
+- A run that hit a limit can count against a class, and never for it. Of a kind's successful runs, together with those that hit a limit and are known not to fit its class, the requested share are successes that fit. A run that hit a limit is known not to fit a class with that limit, or any lower one. So is a pair in which either attempt hit it, even if the second succeeded.
 - The menu has no more classes than were asked for.
 - A replay's list is exactly the runs that are known not to fit, in their order, with any repeats. Its counts of fit, would fail and unknown are exact, and only a successful run is counted as a fit. Printing them is only tested.
 
@@ -62,14 +84,18 @@ For any looks at a job, once they've been read from /proc:
 - Given the same findings and ending, a hit is recorded just the same whether or not a signal was noted. Any other run with a signal is interrupted, with the same peaks and limits. That a signal doesn't change what the looks find is only tested.
 
 For `run`:
-- It asks for the job to be launched once, unless it fails first, and never twice. That a launch starts it once is only tested.
+- It asks for the job to be launched, unless it fails first: once at most without `--retry`, and twice at most with it, with the same arguments. That a launch starts it once is only tested.
+- It never asks again after the job exited with 0 or was stopped, or after a signal was noted during the first attempt. Noting signals, and calling off the second attempt for a later one, are only tested.
+- It only asks again once the history has taken a line and the input has been put back. That the input is then really where it stood is only tested.
+- No soft limit of the second attempt is below the first's, given the inherited limits that it read. The function that chooses them gives the higher of each, exactly when that's more of a resource that counts. Reading the inherited limits, and that a job gets its second attempt whenever one is due and only if it had a class, are only tested.
 - It reads its signals again after its last look at the job.
-- The limits that it asks for are those of the kind's class on the menu that it read, or the existing ones if there's no class. Reading the menu that was named, turning the options into limits, and having the kernel apply them, are only tested.
-- Once a job has been watched to its end, its run is handed to the history. `run` then returns the code for the job's ending, even if recording fails. That it's the history that was named, and the code that a shell would give, is only tested.
+- The limits that it first asks for are those of the kind's class on the menu that it read, or the existing ones if there's no class. Reading the menu that was named, turning the options into limits, and having the kernel apply them, are only tested.
+- Once an attempt has been watched to its end, it's handed to the history. `run` then returns the code for the last attempt's ending, even if recording fails. That it's the history that was named, with the ids that link two attempts, and the code that a shell would give, is only tested.
 
 ## What's only tested
 - Measuring a job, telling whether it hit a limit, and applying limits. test/run.py tries these on real processes, including ones that grow just before they exit, and runs scripts in the classes that were planned for them. That the looks go on while a signal is held is tried on a simulated job.
 - That wrapping doesn't change a job. test/wrapping.py compares what a wrapped and a bare job inherit, and counts the signals that arrive when they're sent to the wrapper or to its group. An unreadable process and an older env are only tried against fakes.
+- Second attempts at real jobs. test/retry.py tries inherited limits, each kind of standard input, signals between the attempts, and 30 jobs that are retried together. Ids are random UUIDs. A missing perl is only tried against a fake.
 - That the waste is small. A kind's need is compared with an exhaustive search. The classes come from a local search, which on 200 small random cases allots 0.4% more than the best menu on average, and 15% more at worst.
 - Reading and writing the history and the menu, with numbers left out, writers at the same time, failing disks and power cuts. That no class has a limit of 0 is checked whenever a menu is read or planned.
-- The command line, the waste figures and the printed tables. test/large.py checks a plan and a replay of 100,000 runs against the rules. A million runs of 10,000 kinds take about 2 s for each command. Asking for hundreds of classes makes `plan` far slower.
+- The command line, the waste figures and the printed tables. test/large.py checks a plan and a replay of 100,000 runs, a tenth of them pairs, against the rules. A million runs of 10,000 kinds take about 2 s for each command. Asking for hundreds of classes makes `plan` far slower.
