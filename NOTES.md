@@ -42,14 +42,9 @@ Rules 1 and 2 go by what /proc shows, since jobs aren't traced. README.md says w
 - The default history can't be a link that leads out of its folder. Name a shared one with RIGHTSIZE_HISTORY. While another program has the history locked, a job waits to start, and to be recorded.
 - A damaged line of history is skipped with a warning, which doesn't change the exit code.
 - A job doesn't get environment variables whose names begin with STET_.
-
-## Second attempts
-- With `--retry`, a job that ran in a class and didn't exit with 0 gets a second attempt, unless it was stopped, the wrapper got a signal that it passes on before that start, or it would get no more.
-- A job was stopped if it ended by SIGHUP, SIGINT, SIGQUIT, SIGPIPE or SIGTERM, or by SIGKILL without hitting a limit. Exiting with 128 plus the signal's number counts the same.
-- Each limit of the second attempt is the higher of the class's and the existing one, and no limit is highest. It gets more of a resource if its soft limit is above the one that the first started with, once time is rounded up to a second and both are held to the inherited hard limit. If the first hit limits, only those resources count.
-- Standard input that's a file is put back where it stood, and a device is left alone. With a pipe or a socket, `--retry` is refused with 125, even for a kind with no class.
+- A second attempt gets more of a resource if its soft limit is above the one that the first started with, once time is rounded up to a second and both are held to the inherited hard limit. The inherited limits are read through /bin/cat, and without it the second attempt can't start.
+- A job that fails in its class and isn't due a second attempt gets the usual advice to run it without `--menu`, even with `--retry`.
 - A line only gets an `"id"` if a second attempt is due. If that's then called off or can't start, the line has no partner, and counts as an ordinary run.
 - A line with `"retry_of"` pairs with the nearest earlier unpaired line of its kind with that id. So no line is in two pairs, even if it has both fields. A replay shows " (retry)" wherever `history` does, with or without a partner.
-- A pair is one run, in its second attempt's place. It's a success if the second attempt is, and otherwise a hit if either was. It has the higher of each peak, and needed those and more than any limit that either hit. The margin goes on top of that need.
-- For a kind with no class, a replay goes by a pair's second attempt alone, for its waste too.
-- A helper that the first attempt left running isn't stopped. It and its descendants are no part of the second attempt, unless one is started and orphaned between two looks.
+- A pair has its second attempt's place in the history, and that one's start, outcome and limits in a replay. Each reason that it would fail comes from the attempt that needed more, or the second in a tie. For a kind with no class, its waste goes by the second attempt's peaks too.
+- What the first attempt left running, and its descendants, are no part of the second attempt, unless one is started and orphaned between two looks.
