@@ -1,7 +1,7 @@
 # Notes
 
 ## Open questions
-- Should a job get its second attempt if the first couldn't be recorded? The ticket doesn't list that among the conditions, but says that the second "starts once the first is recorded". For now it doesn't, since the second's line alone would hide a limit that the first hit, against rule 11. The wrapper says so, and exits as the first did.
+- Should `forget` take a retried job whose attempts started on either side of WHEN? The ticket doesn't mention pairs. Taking only the first attempt would let the second hide a limit that it hit, against rule 11, and taking both would take a line that isn't from before WHEN, against rule 12. For now both stay, and a later WHEN takes them.
 
 ## Rules that must always hold
 1. My job's class covers the requested share of its successful runs, in all three resources at once, with the stated margin on top.
@@ -10,11 +10,13 @@
 4. The menu has no more classes than I asked for, and every job with enough history is in one.
 5. A replay names every past run that's known not to fit the menu.
 6. Wrapping a job doesn't change it: it keeps its arguments, streams, signals and exit code. The exceptions are that it starts with no signals blocked, with SIGCHLD not ignored, with no ambient capabilities, and with /dev/null for a standard stream that was closed, and those that the other rules give for signals and STET_ variables.
-7. No recorded run is lost, even when jobs end together or the machine crashes.
+7. No recorded run is lost unless I ask to forget it, even when jobs end together or during a `forget`, or the machine crashes.
 8. A signal to the wrapper never hides that my run hit a limit, and never makes a run a success.
 9. No job is limited, and no class is sized, by a number that wasn't in my file.
 10. My job is only started again if I asked, once at most, with the same input and no lower limit, and never after it exited with 0 or I stopped it.
 11. A retried job counts once, and its second attempt never hides a limit that its first one hit.
+12. Only runs of the kind that I named, from before the time that I gave, are forgotten.
+13. A forgotten run never sizes a class again, nor counts toward having enough history.
 
 Rules 1 and 2 go by what /proc shows, since jobs aren't traced. README.md says what that can miss.
 
@@ -37,7 +39,7 @@ Rules 1 and 2 go by what /proc shows, since jobs aren't traced. README.md says w
 - So it is for processor time, if a helper could have come that near between two looks. That goes by the longest wait between looks on all of the wrapper's cores, and by the time that the kernel counted for the whole job.
 - A class has whole mebibytes, whole seconds, and a power of two of descriptors, from 64 up. It replaces all three existing limits, and may be higher than they are.
 - A class also keeps the runs that it covers from counting as near a limit, by the first rule above. So a margin below 12% gives just over 11%, and a job of a few seconds may get one more second. A script's solver that has since grown by 8% at the default margin, or by almost any amount at a margin below 12%, can count as a hit.
-- Waste counts the three resources equally, and weighs each kind by its number of runs. The whole history counts, however old.
+- Waste counts the three resources equally, and weighs each kind by its number of runs. Every run counts, however old, until it's forgotten.
 - If a run can't be recorded once it has ended, the wrapper says so and keeps the job's exit code.
 - The default history can't be a link that leads out of its folder. Name a shared one with RIGHTSIZE_HISTORY. While another program has the history locked, a job waits to start, and to be recorded.
 - A damaged line of history is skipped with a warning, which doesn't change the exit code.
@@ -48,3 +50,6 @@ Rules 1 and 2 go by what /proc shows, since jobs aren't traced. README.md says w
 - A line with `"retry_of"` pairs with the nearest earlier unpaired line of its kind with that id. So no line is in two pairs, even if it has both fields. A replay shows " (retry)" wherever `history` does, with or without a partner.
 - A pair has its second attempt's place in the history, and that one's start, outcome and limits in a replay. Each reason that it would fail comes from the attempt that needed more, or the second in a tie. For a kind with no class, its waste goes by the second attempt's peaks too.
 - What the first attempt left running, and its descendants, are no part of the second attempt, unless one is started and orphaned between two looks.
+- `forget` takes both lines of a pair or neither, and counts them as one run, by rule 11.
+- WHEN has to be written just as `history` would show it, or as a day. So it needs its seconds, and has three digits of milliseconds unless they're 0.
+- `forget` fails on a history that can't be changed, even if nothing matches. Its warning numbers the damaged lines as they stood before it ran.
