@@ -40,7 +40,7 @@ spec fn CountedRun.includes(self, line: Run) -> Bool {
 }
 
 // A line's part in a pair, with its partner's position.
-type Role = alone | first(Int) | second(Int)
+pub type Role = alone | first(Int) | second(Int)
 
 // Partners name each other, so no line is in two pairs.
 spec fn are_matched(lines: [Run], roles: [Role]) -> Bool {
@@ -126,7 +126,7 @@ spec fn is_rising(places: [Int]) -> Bool {
   }
 }
 
-fn find_roles(lines: [Run]) -> List<Role> {
+pub fn find_roles(lines: [Run]) -> List<Role> {
   claim result.size == lines.size and are_matched(lines, result) and leaves_no_pair(lines, result)
   claim result.count(role => role is :first(_)) == result.count(role => role is :second(_))
 
