@@ -65,3 +65,106 @@ test "a run that was recorded survives other writers, a failing disk and a power
 
   expect found.all(run => runs.has(run))
 }
+
+const old_flow = Cutoff { kind: "flow", before: Moment.epoch() + 1s }
+
+fn recent(megabytes: samples.Modest) -> Run {
+  Run { ..ended(:succeeded, megabytes), started: old_flow.before }
+}
+
+type Content = old_run | recent_run | other_kind | edited | cut | not_utf8 | blank
+
+table LineEnd | text: Str {
+  lf          | "\n"
+  cr_lf       | "\r\n"
+  padded      | " \t\n"
+}
+
+type Drawn = List<(Content, LineEnd)> where it.size <= 20
+
+fn Content.bytes(self, megabytes: samples.Modest) -> List<u8> {
+  old_line = json.encode(ended(:succeeded, megabytes))
+  match self {
+    :old_run => old_line.into_bytes()
+    :recent_run => json.encode(recent(megabytes)).into_bytes()
+    :other_kind => old_line.replace("flow", "flow2").into_bytes()
+    :edited => concat([` { "note": 1.0, `, json.encode(recent(megabytes))[1..]])
+    :cut => copy old_line.bytes[..70]
+    :not_utf8 => concat([old_line, [0xff]])
+    :blank => []
+  }
+}
+
+test "forget keeps every other line byte for byte, and reads the lines as load does" (
+  drawn: Drawn,
+  has_mark: Bool,
+  has_last_end: Bool,
+) {
+  var contents = List<u8>(), expected = List<u8>()
+  for at, (content, end) in drawn {
+    var line = content.bytes(at)
+    if has_mark and at == 0 { line = concat(["\u{feff}", line]) }
+    if has_last_end or at < drawn.size - 1 { line.extend(end.text) }
+    contents.extend(line)
+    if content is not :old_run { expected.extend(line) }
+  }
+
+  io.save("h", contents)
+  damaged_lines = load("h").damaged_lines
+  run_count = drawn.count(((content, _)) => content is :old_run)
+  expect forget("h", old_flow) == Forgotten { run_count, damaged_lines }
+  expect io.read("h") == expected
+}
+
+test "a history with nothing to forget isn't replaced" {
+  record("h", recent(1))
+  before = io.stat("h")
+  expect forget("h", old_flow) == Forgotten {}
+  expect io.stat("h") == before
+}
+
+test "a reader that waited while the history was replaced reads the new one" {
+  record("h", ended(:succeeded, 1))
+  _ = tasks.map([true, false], is_writer => if is_writer {
+    _lock = open_locked("h", to_change: true)
+    _ = tasks.sleep(2s)
+    io.save("h", "")
+  } else {
+    _ = tasks.sleep(1s)
+    expect load("h") == History {}
+  })
+}
+
+type Action = add(Run) | remove(Run)
+
+test "runs that are recorded or forgotten together stay so, despite a failing disk and a power cut" {
+  (flow, surge) = (ended(:succeeded, 1), ended(:succeeded, 2, "surge"))
+  io.save("h", [flow, recent(3), surge].map(run => "{json.encode(run)}\n").join(""))
+  actions: List<Action> = [:remove(flow), :add(recent(4)), :remove(surge), :add(recent(5))]
+  were_done = simulate(() => tasks.map(actions, action => {
+    {
+      match action {
+        :add(run) => record("h", run)
+        :remove(run) => _ = forget("h", Cutoff { ..old_flow, kind: run.kind })
+      }
+    } catch _ {
+      return false
+    }
+
+    true
+  }))
+
+  Disk.restart(Sim.below(9))
+
+  found = load("h").runs
+  expect found.count(run => run == recent(3)) == 1
+  for at, action in actions {
+    (run, expected) = match action {
+      :add(run) => (run, 1)
+      :remove(run) => (run, 0)
+    }
+
+    copies = found.count(other => other == run)
+    expect if were_done[at] { copies == expected } else { copies <= 1 }
+  }
+}
