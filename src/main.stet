@@ -3,12 +3,15 @@ import cli
 import error
 import io
 import json
+import printf
 import settings
 import sockets
 import system
+import time
 import unix
 import uuid
 import ./amounts { Limit, Limits, max_usage }
+import ./forgetting { Cutoff }
 import ./history
 import ./input
 import ./job
@@ -34,6 +37,7 @@ type Command =
   | history(kind: Kind?)  // list the recorded runs
   | plan(PlanOptions)  // choose a menu of classes from the history
   | replay(menu: cli.File)  // show how the recorded runs would go under a menu
+  | forget(kind: Kind, ForgetOptions)  // take a kind's earlier runs out of the history
 
 data RunOptions {
   kind: Kind,  // which recurring job this is
@@ -64,6 +68,12 @@ PlanOptions is cli.Cli {
   share as "--share PERCENT", margin as "--margin PERCENT", out as "-o --out MENU"
 }
 
+data ForgetOptions {
+  before: When,  // a day or a time in UTC, such as 2027-01-05 or "2027-01-05 14:30:00"
+}
+
+ForgetOptions is cli.Cli { before as "--before WHEN" }
+
 type ClassCount = Int where it >= 1, "has to be at least 1"
 type FileCount = Int where 1 <= it < max_usage
 type CpuTime = Duration where 1s <= it <= 24h * 365 * 1000, "has to be from 1s to 1,000 years"
@@ -79,6 +89,24 @@ ByteSize is FromText {
   fn read(text: Str) -> ByteSize? {
     bytes = try Limit.of(try settings.SizeBase.binary.parse_size(text))
     if bytes > 0 { ByteSize { bytes } } else { none }
+  }
+}
+
+data When { moment: Moment }
+
+When is Shown {
+  fn text(self) -> Text { reports.timestamp(@moment) }
+}
+
+When is FromText {
+  misfit = "has to be a day or a time, such as 2027-01-05 or \"2027-01-05 14:30:00\""
+
+  fn read(text: Str) -> When? {
+    (day, rest) = text.cut(' ')
+    date = try time.Date.parse(day)
+    time_of_day = rest else return When { moment: date.start_of_day() }
+    moment = date.at(try time.TimeOfDay.parse(time_of_day))
+    if reports.timestamp(moment) == text { When { moment } } else { none }
   }
 }
 
@@ -103,13 +131,15 @@ fn history_path(given: cli.File?) -> Path {
 
 fn warn(message: Str) { io.print_error("rightsize: {message}") }
 
+fn warn_of_damage(path: Path, damaged_lines: [Int]) {
+  first = damaged_lines.first() else return
+  count = damaged_lines.size.with_noun("damaged line", "damaged lines")
+  warn("skipped {count} of {path.display()}, starting at line {first}")
+}
+
 fn load_runs(path: Path) -> List<Run> {
   loaded = history.load(path)
-  if loaded.damaged_lines.first() is some(first) {
-    count = loaded.damaged_lines.size.with_noun("damaged line", "damaged lines")
-    warn("skipped {count} of {path.display()}, starting at line {first}")
-  }
-
+  warn_of_damage(path, loaded.damaged_lines)
   loaded.runs
 }
 
@@ -292,6 +322,13 @@ fn replay(path: Path, menu: Menu) {
   io.write_stdout(reports.replayed(menu, pairs.join(load_runs(path))))
 }
 
+fn forget(path: Path, cutoff: Cutoff) {
+  forgotten = history.forget(path, cutoff)
+  warn_of_damage(path, forgotten.damaged_lines)
+  count = forgotten.run_count.with_noun("run", "runs")
+  io.write_stdout("Forgot {count} of {printf.replace_control_chars(cutoff.kind)}.\n")
+}
+
 fn perform(options: Options) -> u8 {
   path = history_path(options.history)
   match options.command {
@@ -299,6 +336,7 @@ fn perform(options: Options) -> u8 {
     :history(kind) => list_runs(path, kind)
     :plan(choices) => plan(path, choices)
     :replay(menu) => replay(path, load_menu(menu.path()))
+    :forget(kind, choices) => forget(path, Cutoff { kind, before: choices.before.moment })
   }
 
   0

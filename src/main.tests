@@ -440,3 +440,162 @@ test "each reason comes from the attempt that needed more, or the second in a ti
     expect rightsize("replay m").stdout.ends_with("succeeded (retry)  {why}\n")
   })
 }
+
+// The model of flow was rebuilt on January 5. One of its old runs was the last to end.
+const rebuilt_history: List<Text> = [
+  `{"kind":"flow","started":"2027-01-01T08:00:00.000Z","outcome":"succeeded","peaks":{"memory_bytes":1048576000,"files":10,"cpu_ms":10000},"limits":{}}`,
+  `{"kind":"flow2","started":"2027-01-02T08:00:00.000Z","outcome":"succeeded","peaks":{"memory_bytes":52428800,"files":10,"cpu_ms":10000},"limits":{}}`,
+  `{"kind":"flow","started":"2027-01-03T08:00:00.000Z","outcome":{"at_limit":["memory"]},"peaks":{"memory_bytes":2044723200,"files":10,"cpu_ms":10000},"limits":{"memory_bytes":2097152000}}`,
+  `{"kind":"flow","started":"2027-01-03T09:00:00.000Z","outc`,
+  `{"kind":"flow","started":"2027-01-05T00:00:00.000Z","outcome":"succeeded","peaks":{"memory_bytes":314572800,"files":10,"cpu_ms":10000},"limits":{}}`,
+  `{"kind":"flow","started":"2027-01-06T08:00:00.000Z","outcome":"succeeded","peaks":{"memory_bytes":262144000,"files":10,"cpu_ms":10000},"limits":{}}`,
+  `{"kind":"flow","started":"2027-01-04T23:59:59.999Z","outcome":{"failed":3},"peaks":{"memory_bytes":943718400,"files":10,"cpu_ms":10000},"limits":{}}`,
+]
+
+fn write_rebuilt_history() { write_file("h", rebuilt_history.join("\n") + "\n") }
+
+fn damage_at(number: Int) -> Text {
+  "rightsize: skipped 1 damaged line of h, starting at line {number}\n"
+}
+
+test "forgotten runs aren't listed, size no class, and don't count as history" with scenarios {
+  with_tool(() => {
+    write_rebuilt_history()
+    expect rightsize("forget flow --before 2027-01-05")
+      == CommandResult { stdout: "Forgot 3 runs of flow.\n", stderr: damage_at(4) }
+    expect rightsize("forget surge --before 2028-01-01")
+      == CommandResult { stdout: "Forgot 0 runs of surge.\n", stderr: damage_at(2) }
+    expect read_file("h") == [1, 3, 4, 5].map(at => "{rebuilt_history[at]}\n").join("")
+    expect rightsize("history") == CommandResult {
+      stdout: """
+        started (UTC)        kind   outcome    memory  files  cpu
+        2027-01-02 08:00:00  flow2  succeeded     50M     10  10s
+        2027-01-05 00:00:00  flow   succeeded    300M     10  10s
+        2027-01-06 08:00:00  flow   succeeded    250M     10  10s
+
+        """,
+      stderr: damage_at(2),
+    }
+
+    expect rightsize("plan --min-runs 2") == CommandResult {
+      stdout: """
+        class  memory  files  cpu
+        1        360M     64  12s
+
+        kind   class             succeeded  hit a limit  other runs  retried
+        flow   1                         2            0           0        0
+        flow2  keeps its limits          1            0           0        0
+
+        A class covers at least 95% of each of its kinds' successful runs, with a margin of 20%.
+        A kind keeps its existing limits until it has 2 successful runs.
+
+        """,
+      stderr: damage_at(2),
+    }
+
+    expect rightsize("forget flow --before '2027-01-06 08:00:00'")
+      == CommandResult { stdout: "Forgot 1 run of flow.\n", stderr: damage_at(2) }
+    expect rightsize("plan --min-runs 2") == CommandResult {
+      stdout: """
+        There are no classes yet.
+
+        kind   class             succeeded  hit a limit  other runs  retried
+        flow   keeps its limits          1            0           0        0
+        flow2  keeps its limits          1            0           0        0
+
+        A class covers at least 95% of each of its kinds' successful runs, with a margin of 20%.
+        A kind keeps its existing limits until it has 2 successful runs.
+
+        """,
+      stderr: damage_at(2),
+    }
+  })
+}
+
+test "forget changes nothing without a kind and a real day or time" with scenarios {
+  with_tool(() => {
+    write_rebuilt_history()
+    before = read_file("h")
+    for arguments in [
+      "",
+      "flow",
+      "flow --before",
+      "--before 2028-01-01",
+      "' ' --before 2028-01-01",
+    ] {
+      expect rightsize("forget {arguments}") is CommandResult { exit_code: 2, stdout: "", .. }
+    }
+
+    for day in ["2027-02-30", "2027-02-29", "2027-13-01", "2027-1-5", "yesterday", ""] {
+      expect rightsize("forget flow --before '{day}'")
+        is CommandResult { exit_code: 2, stdout: "", .. }
+    }
+
+    for rest in [
+      " ", " 24:00:00", " 14:60:00", " 23:59:60", " 14:30", " 14:30:00+02:00", "T14:30:00",
+    ] {
+      expect rightsize("forget flow --before '2027-01-05{rest}'").exit_code == 2
+    }
+
+    expect read_file("h") == before
+  })
+}
+
+test "any start that history shows can be given as WHEN" (run: Run) {
+  // It's shown to the millisecond, and within the years 0 to 9999.
+  shown = Moment.from_ms(run.started.ms().clamp(time.min_millis, time.max_millis))
+  expect When.read(reports.timestamp(run.started)) == When { moment: shown }
+}
+
+test "forget fails on a history that's missing, or that it can't save" with scenarios {
+  with_tool(() => {
+    expect run_command("--history absent forget flow --before 2027-01-05")
+      == CommandResult { exit_code: 1, stderr: "rightsize: \"absent\": no such file or folder\n" }
+    expect read_file("absent") is none
+
+    write_rebuilt_history()
+    before = read_file("h")
+    scenarios.main_host().edit_disk(disk => { disk.free_bytes = 0 })
+    expect rightsize("forget flow --before 2027-01-05")
+      == CommandResult { exit_code: 1, stderr: "rightsize: \"h\": the disk is full\n" }
+    expect read_file("h") == before
+  })
+}
+
+test "forget prints one line, whatever the kind is called" with scenarios {
+  with_tool(() => {
+    write_file("h", success(`north\nzone é`, 100))
+    expect rightsize("forget 'north\nzone é' --before 9999-12-31")
+      == CommandResult { stdout: "Forgot 1 run of north\u{fffd}zone é.\n" }
+    expect read_file("h") == ""
+  })
+}
+
+test "forget never leaves a second attempt to hide the limit that its first hit" with scenarios {
+  with_tool(() => {
+    write_retried_history()
+    expect rightsize("forget flow --before '2027-01-05 08:00:30'").stdout
+      == "Forgot 4 runs of flow.\n"
+    expect rightsize("plan --min-runs 1 -o m").stdout.contains("1        145M")
+
+    menu = read_file("m")
+    expect rightsize("forget flow --before 2027-01-06").stdout == "Forgot 1 run of flow.\n"
+    expect read_file("m") == menu
+    expect rightsize("replay m").stdout.lines()[1].starts_with("surge")
+  })
+}
+
+test "whatever fails, forget takes all of the runs or none" with scenarios {
+  with_tool(() => {
+    write_rebuilt_history()
+    check_all_or_nothing("--history h forget flow --before 2027-01-05")
+  })
+}
+
+test "forget takes turns with another forget, and with a plan" with scenarios {
+  other = each("forget flow2 --before 2027-01-05", "forget flow --before 2027-01-06", "plan")
+  with_tool(() => {
+    write_rebuilt_history()
+    scenarios.check_concurrent("--history h forget flow --before 2027-01-05", "--history h {other}")
+  })
+}

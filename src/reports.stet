@@ -7,7 +7,7 @@ import ./pairs { CountedRun }
 import ./replay { Summary, Waste }
 import ./runs { Run }
 
-fn timestamp(run: Run) -> Text { "{time.date(run.started)} {time.time_of_day(run.started)}" }
+pub fn timestamp(moment: Moment) -> Text { "{time.date(moment)} {time.time_of_day(moment)}" }
 
 // Lines up words on the left, and the numbers that follow them on the right.
 fn layout(rows: [List<Text>], words_on_left: Size) -> Text {
@@ -22,7 +22,7 @@ fn layout(rows: [List<Text>], words_on_left: Size) -> Text {
 pub fn history(runs: [Run]) -> Text {
   var rows: List<List<Text>> = [["started (UTC)", "kind", "outcome", "memory", "files", "cpu"]]
   for run in runs {
-    var row: List<Text> = [timestamp(run), run.kind, run.describe_outcome()]
+    var row: List<Text> = [timestamp(run.started), run.kind, run.describe_outcome()]
     for resource in Resource.all {
       peak = resource.show(run.peaks.get(resource))
       limit = run.limits.get(resource)
@@ -111,7 +111,7 @@ fn failure_table(failures: [CountedRun], menu: Menu) -> Text {
   var rows: List<List<Text>> = [["started (UTC)", "kind", "outcome", "why it would fail"]]
   for run in failures {
     why = excess(run, menu.limits_for(run.last.kind))
-    rows.push([timestamp(run.last), run.last.kind, run.last.describe_outcome(), why])
+    rows.push([timestamp(run.last.started), run.last.kind, run.last.describe_outcome(), why])
   }
 
   "{failures.size.with_noun("run", "runs")} would have failed:\n{layout(rows, words_on_left: 4)}"

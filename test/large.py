@@ -1,5 +1,5 @@
 #!/usr/bin/env python3
-# Plans and replays a large history, and checks the results against SPEC.md's rules, run by run.
+# Plans, replays and forgets from a large history, and checks the results against the rules, run by run.
 # The numbers of runs and kinds can be given as arguments.
 import collections
 import datetime
@@ -112,3 +112,11 @@ for run in runs:
 *kinds, total = rows[1 : rows.index([])]
 assert list(map(int, total[1:4])) == counts.pop("(all)"), total
 assert [(row[0], list(map(int, row[2:5]))) for row in kinds] == sorted(counts.items())
+
+forgotten = [run for run in runs if run["kind"] == "k0" and all(line["started"] < "2027-03" for line in run["attempts"])]
+gone = {json.dumps(line) + "\n" for run in forgotten for line in run["attempts"]}
+with open("h") as file:
+    kept = [line for line in file if line not in gone]
+assert rightsize("forget k0 --before 2027-03-01") == [f"Forgot {len(forgotten):,} runs of k0."]
+with open("h") as file:
+    assert list(file) == kept
