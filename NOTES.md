@@ -50,6 +50,6 @@ Rules 1 and 2 go by what /proc shows, since jobs aren't traced. README.md says w
 - A line with `"retry_of"` pairs with the nearest earlier unpaired line of its kind with that id. So no line is in two pairs, even if it has both fields. A replay shows " (retry)" wherever `history` does, with or without a partner.
 - A pair has its second attempt's place in the history, and that one's start, outcome and limits in a replay. Each reason that it would fail comes from the attempt that needed more, or the second in a tie. For a kind with no class, its waste goes by the second attempt's peaks too.
 - What the first attempt left running, and its descendants, are no part of the second attempt, unless one is started and orphaned between two looks.
-- `forget` takes both lines of a pair or neither, and counts them as one run, by rule 11.
+- `forget` takes both lines of a pair or neither, and counts them as one run, by rule 11. So it leaves a first attempt whose wrapper is still running. To tell, an id is a random UUID, the wrapper's process ID and its start in ticks since boot, with colons between.
 - WHEN has to be written just as `history` would show it, or as a day. So it needs its seconds, and has three digits of milliseconds unless they're 0.
 - `forget` fails on a history that can't be changed, even if nothing matches. Its warning numbers the damaged lines as they stood before it ran.

@@ -7,16 +7,17 @@ pub data Cutoff { kind: Kind, before: Moment }
 // `is_forgotten` has an entry for each line. `run_count` counts a pair once.
 pub data Selection { is_forgotten: List<Bool> = [], run_count: Int = 0 }
 
-fn Cutoff.matches(self, line: Run) -> Bool { line.kind == @kind and line.started < @before }
+pub fn Cutoff.matches(self, line: Run) -> Bool { line.kind == @kind and line.started < @before }
 
 // A pair only goes if both of its lines match, since a second attempt that was left alone would
-// hide any limit that the first hit.
-pub fn select(lines: [Run], cutoff: Cutoff) -> Selection {
+// hide any limit that the first hit. So a lone first attempt stays too, if its job is still
+// running.
+pub fn select(lines: [Run], cutoff: Cutoff, running_ids: Set<Text> = Set()) -> Selection {
   roles = pairs.find_roles(lines)
   var selection = Selection {}
   for at, line in lines {
     is_forgotten = cutoff.matches(line) and match roles[at] {
-      :alone => true
+      :alone => not (line.id is some(id) and running_ids.has(id))
       :first(partner) | :second(partner) => cutoff.matches(lines[partner])
     }
 

@@ -28,6 +28,13 @@ test "an attempt with no partner goes like any other run" {
   expect select(lines, flow_before_10) == Selection { is_forgotten: [true, true], run_count: 2 }
 }
 
+test "a running job's first attempt stays until its second is recorded" {
+  lines = [Run { ..started_at(1), id: "a" }, Run { ..started_at(2), retry_of: "a" }]
+  running_ids = Set.of([Text("a")])
+  expect select(lines[..1], flow_before_10, running_ids) == Selection { is_forgotten: [false] }
+  expect select(lines, flow_before_10, running_ids).is_forgotten == [true, true]
+}
+
 type Name = flow | surge
 type Start = Int where 8 <= it <= 11
 type Drawn = List<(Name, Start, Name?, Name?)> where it.size <= 40

@@ -2,6 +2,7 @@
 import io
 import json
 import ./forgetting { Cutoff }
+import ./job_ids
 import ./runs { Run }
 
 // A crash can leave part of a line. That's never valid JSON, so it can't pass for a run.
@@ -73,7 +74,10 @@ fn without_runs(contents: [u8], cutoff: Cutoff) -> (List<u8>, Forgotten) {
     if history.add_line(at + 1, bare) { places.push(at) }
   }
 
-  selection = forgetting.select(history.runs, cutoff)
+  // The history is locked, so no wrapper can record its second attempt and exit unseen.
+  ids = history.runs.filter_map(run => if cutoff.matches(run) { run.id } else { none })
+  running_ids = Set.of(ids.filter(id => job_ids.is_running(id)))
+  selection = forgetting.select(history.runs, cutoff, running_ids)
   for index, at in places {
     if selection.is_forgotten[index] { lines[at] = [] }
   }

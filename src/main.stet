@@ -9,12 +9,12 @@ import sockets
 import system
 import time
 import unix
-import uuid
 import ./amounts { Limit, Limits, max_usage }
 import ./forgetting { Cutoff }
 import ./history
 import ./input
 import ./job
+import ./job_ids
 import ./launch
 import ./menus { Menu }
 import ./meter { Ending }
@@ -266,7 +266,12 @@ fn run_again(
   mark: input.Mark,
   signals: sockets.SignalQueue,
 ) -> Ending? {
-  id = "{uuid.v4(Random.bytes(16))}"
+  id = job_ids.new() catch e {
+    _ = record(path, first)
+    warn_not_retried(first.kind, "{e}")
+    return none
+  }
+
   second = {
     // By itself, the second attempt's line would hide any limit that the first hit.
     if not record(path, Run { ..first, id }) { fail error.other("the first isn't recorded") }

@@ -106,6 +106,16 @@ fn parse_cpu(stat: [u8]) -> Int {
 
 pub fn group(pid: Int) -> Int { number(stat_field(io.read("/proc/{pid}/stat"), 5)) }
 
+// Returns how long after boot the process started, or none if it has exited or is hidden.
+pub fn start_ticks(pid: Int) -> Size? {
+  process: Path = "/proc/{pid}"
+  if not is_running(process) { return none }
+  number(stat_field(io.read("{process}/stat"), 22)) catch e {
+    if is_running(process) { fail e }
+    none
+  }
+}
+
 pub fn input_offset(pid: Int) -> Size {
   number(field(io.read("/proc/{pid}/fdinfo/0"), "pos:") else fail unexpected())
 }

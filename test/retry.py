@@ -186,6 +186,35 @@ def test_a_signal_while_the_first_attempt_is_being_recorded_calls_off_the_second
     expect_lone_first_attempt(messages, b"the wrapper got SIGTERM")
 
 
+def forget_all():
+    return rightsize("forget", "job", "--before", "9999-01-01")
+
+
+def start_a_long_second_attempt():
+    start_afresh()
+    job = shell(f"{IS_FIRST} && exit 3; echo started; exec sleep 60", [])
+    wrapper = subprocess.Popen([*RETRY, *job], stdin=subprocess.DEVNULL, stdout=subprocess.PIPE, stderr=subprocess.DEVNULL)
+    assert wrapper.stdout.readline() == b"started\n"
+    return wrapper
+
+
+def test_a_first_attempt_is_not_forgotten_while_the_second_runs():
+    wrapper = start_a_long_second_attempt()
+    answer = forget_all()
+    wrapper.terminate()
+    wrapper.wait(timeout=60)
+    assert (answer, len(history())) == (b"Forgot 0 runs of job.\n", 2), (answer, history())
+    assert (forget_all(), history()) == (b"Forgot 1 run of job.\n", [])
+
+
+def test_a_first_attempt_can_be_forgotten_once_its_wrapper_is_killed():
+    wrapper = start_a_long_second_attempt()
+    wrapper.kill()
+    os.waitid(os.P_PID, wrapper.pid, os.WEXITED | os.WNOWAIT)  # It's still in /proc.
+    assert (forget_all(), history()) == (b"Forgot 1 run of job.\n", [])
+    wrapper.wait()
+
+
 def test_a_signal_reaches_the_second_attempt():
     start_afresh()
     run(shell(f"{IS_FIRST} && exit 3; kill -TERM $PPID; exec sleep 30", []), code=143, attempts=2)
