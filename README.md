@@ -51,6 +51,20 @@ Standard input that's a file is put back where it stood before the first attempt
 
 Each attempt has its own line of history. The first has an `"id"`, and the second has that text as `"retry_of"` and is listed with "(retry)". `plan` and `replay` count the pair as one run, and `plan` shows how many there are under `retried`. A pair is a success if its second attempt is, and otherwise a hit if either was. It needed the higher of each peak, and more than any limit that either attempt hit. For a kind with no class, a replay goes by the second attempt alone.
 
+## When a model changes
+Once a model is rebuilt, its old runs mislead `plan`. Forget them, and then **plan again**, since saved menus aren't touched:
+
+    rightsize forget flow --before 2027-01-05
+    rightsize plan -o menu.json
+
+That takes the runs of exactly that kind that started earlier out of the history for good, whatever their outcome, and prints how many. Give a day, which means its start, or a time as `history` shows it, such as "2027-01-05 14:30:00". Both are in UTC. A run that started exactly then stays, and every other line stays as it's written, even a damaged one.
+
+A retried job counts as one run. It's only forgotten if both of its attempts started earlier, since the second alone would hide a limit that the first hit.
+
+Jobs can go on running meanwhile. One that hasn't ended isn't forgotten, even if its first attempt is already listed, so forget again once it has. `forget` looks in /proc for that attempt's wrapper. So if it can't see the wrapper, as on another machine, or that's from a version before `forget`, let the second attempt end first.
+
+The history is replaced by a new file, so you have to be able to write its folder. It keeps its mode, group and symbolic links, but not its hard links, and a colleague's file becomes yours.
+
 ## What it can miss
 It goes by what /proc shows, and doesn't trace jobs.
 - Limits bind each process, so a peak is that of the job's hungriest process, and not a total.
@@ -67,6 +81,7 @@ It goes by what /proc shows, and doesn't trace jobs.
 
 For any lines of history:
 - Every line is in a run that's counted, and there's one run fewer than lines for each pair. A pair's lines have the same kind and id, and no line is left to count alone after a lone one that it's a retry of. That the nearest of several partners is chosen, and a pair's place in the order, are only tested.
+- `forget` only chooses lines of the kind that was named, from before the time that was given, and never one line of a pair without the other. It chooses all such lines, but for an attempt whose partner isn't one, or a lone first attempt whose job was found to be running. Reading WHEN, finding the running jobs, the count, and taking just the chosen lines out of the file, are only tested.
 
 For any list of such runs, and any options:
 - Each kind's class covers at least the requested share of its successful runs, in all three resources at once, with the margin on top. Those runs' peaks are also too far below the class to be taken for hitting it. A pair is only covered if both attempts are, with the margin on top of any limit that was hit.
@@ -95,7 +110,8 @@ For `run`:
 ## What's only tested
 - Measuring a job, telling whether it hit a limit, and applying limits. test/run.py tries these on real processes, including ones that grow just before they exit, and runs scripts in the classes that were planned for them. That the looks go on while a signal is held is tried on a simulated job.
 - That wrapping doesn't change a job. test/wrapping.py compares what a wrapped and a bare job inherit, and counts the signals that arrive when they're sent to the wrapper or to its group. An unreadable process and an older env are only tried against fakes.
-- Second attempts at real jobs. test/retry.py tries inherited limits, each kind of standard input, signals between the attempts, and 30 jobs that are retried together. Ids are random UUIDs. A missing perl is only tried against a fake.
+- Second attempts at real jobs. test/retry.py tries inherited limits, each kind of standard input, signals between the attempts, and 30 jobs that are retried together. Each id has a random UUID in it. A missing perl is only tried against a fake.
 - That the waste is small. A kind's need is compared with an exhaustive search. The classes come from a local search, which on 200 small random cases allots 0.4% more than the best menu on average, and 15% more at worst.
 - Reading and writing the history and the menu, with numbers left out, writers at the same time, failing disks and power cuts. That no class has a limit of 0 is checked whenever a menu is read or planned.
-- The command line, the waste figures and the printed tables. test/large.py checks a plan and a replay of 100,000 runs, a tenth of them pairs, against the rules. A million runs of 10,000 kinds take about 2 s for each command. Asking for hundreds of classes makes `plan` far slower.
+- Rewriting the history for `forget`: that the other lines keep every byte and pair as they did, that a crash leaves the old history or the new, and that no job that ends meanwhile is lost. test/forget.py tries it among real jobs, and test/retry.py during a second attempt.
+- The command line, the waste figures and the printed tables. test/large.py checks `plan`, `replay` and `forget` on 100,000 runs, a tenth of them pairs, against the rules. A million runs of 10,000 kinds take about 2 s for each command. Asking for hundreds of classes makes `plan` far slower.
