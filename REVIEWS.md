@@ -1,0 +1,82 @@
+# Reviews
+
+## 2027-01-08, at c224cb3
+Two bugs, worst first.
+
+### 1. `--retry` runs a job again on input that's used up, and reports success
+m.json:
+
+    {"policy":{"share":95,"margin":20,"min_runs":5},"classes":[{"memory_bytes":104857600,"files":128,"cpu_ms":2000}],"kinds":{"flow":1}}
+
+solve.py:
+
+    import sys
+    rows = open(sys.argv[1]).readlines()
+    x = bytes(300 << 20); sum(range(10**7))
+    print("solved", len(rows), "pipes")
+
+In bash:
+
+    seq 1000 > net; gzip -k net
+    rightsize run --kind flow --menu m.json --retry --memory 8G -- python3 solve.py <(zcat net.gz) < /dev/null
+
+**Right answer:** "solved 1000 pipes", as the bare job prints, or else no second attempt and an exit code that isn't 0. Rule 10 says that a job is only started again "with the same input", and the same pipe on standard input is refused with 125. The ticket only spelled out standard input, but the rule has no exception, and README.md warns of none.
+
+**What it did:** the first attempt read the network and ran out of memory. The second read nothing and printed "solved 0 pipes". `run` exited with 0, said nothing about the input, and recorded "succeeded (retry)", which `plan` takes as evidence.
+
+An ordinary file on another descriptor goes the same way. This prints 0 for 1000, and exits with 0:
+
+    rightsize run --kind flow --menu m.json --retry --memory 8G -- python3 -c 'n=len(open(3).readlines()); x=bytes(300<<20); print(n)' 3< net < /dev/null
+
+### 2. `ulimit` in a script hides a kill that's caught when the same limit is on the `run` line
+grow.c, built with `gcc grow.c -o grow`:
+
+    #include <stdlib.h>
+    #include <string.h>
+    #include <unistd.h>
+    int main() { sleep(2); for (char *p; (p = malloc(1 << 18));) memset(p, 1, 1 << 18); abort(); }
+
+burst.py:
+
+    import os, time
+    time.sleep(2)
+    try:
+        for n in range(200): os.open("/dev/null", os.O_RDONLY)
+    finally:
+        os.closerange(3, 203); time.sleep(0.3)
+
+Each of these was run ten times, after `rightsize run --kind KIND`. The solver died at its limit every time, and all ten outcomes agreed.
+
+| Job | Recorded as |
+|-|-|
+| `--memory 20M -- bash -c 'sleep 0.1; ./grow; echo done'` | hit its limit on address space |
+| `--memory 8G -- bash -c 'sleep 0.1; ulimit -v 20480; ./grow; echo done'` | **succeeded**, with a peak of 19.6M or more |
+| `--files 100 -- bash -c 'python3 burst.py; echo done'` | succeeded, not measured |
+| `-- bash -c '(ulimit -n 100; python3 burst.py); echo done'` | **succeeded**, with a peak of 128 |
+| `--files 100 -- bash -ec 'python3 burst.py; echo done'` | hit its limit on descriptors |
+| `-- bash -ec '(ulimit -n 100; python3 burst.py); echo done'` | **failed with code 1**, with a peak of 128 |
+
+**Right answer:** each `ulimit` row has the outcome of the row above it. README.md says "A limit that a helper process sets for itself counts, so that `ulimit` in a script can't hide a kill", and SPEC.md says that a run killed at a limit is never evidence. It isn't one of the things that /proc can't show: the solver's limit was there for two seconds, and the recorded peak is within 2% of it, or above it.
+
+**What it did:** `plan` counted ten successes for each of the second and fourth rows, and gave them classes, with 25M for the one whose solver had never finished. `replay` said that all of those runs fit, and listed none of the last row's as failures.
+
+### For the owner to decide
+These follow the written rules, or are gaps that README.md or NOTES.md names. Each was tried, and could hurt a user.
+- **`forget` doesn't say when it keeps a run that matches.** It printed just "Forgot 0 runs of flow." for a pair that straddled WHEN (the open question), and for a first attempt whose second was running. That old model's run then still counts. Should it warn?
+- **A helper that the first attempt left running can take the second's standard input.** The second attempt read 0 of 1,000 lines, and was recorded as a success. Should there be a second attempt while such a helper is alive?
+- **Stopping only the solver can start the job again.** A Python driver whose solver got SIGTERM exited with 1, and was retried.
+- **`forget` parts a history from its hard links**, without a warning. The other name kept the forgotten runs.
+- **In the smallest class, running out of descriptors between looks goes unseen, even in mid-run.** Under `--files 64`, a solver that ran out and closed them again was an ordinary failure, and a script that ignored it "succeeded", at "3 of 64". README.md only warns of descriptors that are opened after the last look.
+- The owner has already accepted these, and they still happen:
+  - A job that reserves 1G, or opens 100 files, just before it exits got a class of 3M and 64 descriptors, and failed in it after a clean replay. `--retry` rescues the run, but records the same low peaks.
+  - A script that ignores a refused allocation is a success.
+  - A helper that gives itself 0 descriptors makes its run a hit, and `ulimit -n 4096` is refused in a smaller class.
+
+### Tried, with nothing wrong
+- `plan`, `replay` and `forget` against a separate model, on 1,000 random histories with ties, repeated ids, the same content twice, damaged lines, CR LF and no last newline. What `forget` kept was compared byte for byte.
+- Odd days, times, sizes, kinds, arguments and program names, including ones that aren't UTF-8, and hand-edited lines with numbers at their bounds.
+- A history that's cut short, moved during a job, linked or piped in; a menu that's linked, piped in or has a byte-order mark; and `forget` killed at 40 moments.
+- The wrapper inside itself, thousands of short processes and threads, a four-minute job, a full standard error, and `--retry` with standard input that's partly read, writable or a long here-string.
+- A million runs of 10,000 kinds take about 1 s for each command. On 150,000 runs of as many kinds, `plan` takes 3 s for 100 classes and 50 s for 1,000, as README.md warns.
+
+Not tried: anything that needs a second user or machine, such as a refusal for permissions, or a wrapper that `forget` can't see.
