@@ -79,33 +79,34 @@ It goes by what /proc shows, and doesn't trace jobs.
 ## What's proved
 **The proofs about classes stop at the recorded peaks and outcomes.** Nothing proves that those are what a job really used, or how it really ended. If a peak was missed, a class can be too small for every run of the job, with all of this still true.
 
-For any lines of history:
-- Every line is in a run that's counted, and there's one run fewer than lines for each pair. A pair's lines have the same kind and id, and no line is left to count alone after a lone one that it's a retry of. That the nearest of several partners is chosen, and a pair's place in the order, are only tested.
-- `forget` only chooses lines of the kind that was named, from before the time that was given, and never one line of a pair without the other. It chooses all such lines, but for an attempt whose partner isn't one, or a lone first attempt whose job was found to be running. Reading WHEN, finding the running jobs, the count, and taking just the chosen lines out of the file, are only tested.
+The proofs are about what's decided. Reading the options and files that go into a decision, and saving or printing its answer, are only tested.
 
-For any list of such runs, and any options:
+For any history, leaving aside its damaged lines:
+- No attempt is lost or counted twice. Two lines only count as one run if they have the same kind, and the later is a retry of the earlier. Two such lines are never both left to count alone. Which partner is chosen if an id is repeated, and a pair's place in the order, are only tested.
+- `forget` only chooses lines of the kind that you named, from before the time that you gave, and never half of a pair. It chooses all such lines, unless the other attempt started too late, or the job was found to be still running. Finding the running jobs, the count, and taking just the chosen lines out of the file, are only tested.
+
+For `plan` and `replay`, with any options. A run is *known not to fit* a class if it has a peak above the class's limit, or hit a limit at least that high. For a pair, either attempt is enough. If its kind has no class, it means that its last attempt hit a limit.
 - Each kind's class covers at least the requested share of its successful runs, in all three resources at once, with the margin on top. Those runs' peaks are also too far below the class to be taken for hitting it. A pair is only covered if both attempts are, with the margin on top of any limit that was hit.
-- A kind gets a class exactly when it has enough successful runs. Runs that hit a limit, or ended any other way, don't count toward that. A pair is one success if its second attempt is.
-- A run that hit a limit can count against a class, and never for it. Of a kind's successful runs, together with those that hit a limit and are known not to fit its class, the requested share are successes that fit. A run that hit a limit is known not to fit a class with that limit, or any lower one. So is a pair in which either attempt hit it, even if the second succeeded.
-- The menu has no more classes than were asked for.
-- A replay's list is exactly the runs that are known not to fit, in their order, with any repeats. Its counts of fit, would fail and unknown are exact, and only a successful run is counted as a fit. Printing them is only tested.
+- A kind gets a class exactly when it has enough successful runs. No other run counts toward that. A pair is one success if its second attempt is.
+- A run that hit a limit can count against a class, and never for it. The successes that fit still make up the requested share when the hits that are known not to fit are added to the total.
+- The menu has no more classes than you asked for.
+- A replay lists exactly the runs that are known not to fit, in their order. Its counts of fit, would fail and unknown are exact, and only a successful run counts as a fit.
 
-For any looks at a job, once they've been read from /proc:
+For judging a run from the looks at it in /proc. Finding the job's processes, passing on every look, measuring the waits between looks, and noticing that a run was interrupted, partly unseen or past its time, are only tested.
 - No recorded peak is below what a look saw.
-- A run is only a success if it exited with 0, and no helper was seen near a limit. Once it's been noted as interrupted, partly unseen or past its time, nothing later makes it one. Noticing those three is only tested.
-- A run that exited with 0 with none of those doubts is a success, if it was seen five times, its resident memory stayed clear of the limit, and no estimate puts a helper near a limit.
-- If an estimate raises a peak to within 10% of its limit, the run isn't recorded as an ordinary failure, nor as a success if it had helpers. It's neither of those if the waits between looks and the kernel's total leave room for a helper to have used up its time unseen. Measuring those two is only tested.
-- A run that hit a limit is recorded with a limit on that resource. One that was noted as past its time is recorded as needing more. So is one that ends by SIGXCPU or with 152 after half of its time.
-- Given the same findings and ending, a hit is recorded just the same whether or not a signal was noted. Any other run with a signal is interrupted, with the same peaks and limits. That a signal doesn't change what the looks find is only tested.
+- A run is only a success if it exited with 0, no helper was seen near a limit, and it was never noticed to be interrupted, partly unseen or past its time.
+- Such a run is a success if it was also seen five times, its resident memory stayed clear of the limit, and no estimate puts a helper near a limit.
+- A run isn't recorded as an ordinary failure, nor as a success if it had helpers, when an estimate raises a peak to within 10% of a limit. It's neither if a helper could have used up its time between looks. **This is only proved for the limits that the job started with.** A kill at a script's own `ulimit` can be missed, as bug 2 in REVIEWS.md shows.
+- A run that hit a limit is recorded with a limit on that resource. It's recorded as needing more time if it was noticed to be past its time, or if it ends by SIGXCPU or with 152 after it was seen to use half of the time that it started with.
+- A signal to the wrapper doesn't change how a hit is recorded, and makes any other run "interrupted", with the same peaks and limits. That a signal doesn't change what the looks find is only tested.
 
-For `run`:
-- It asks for the job to be launched, unless it fails first: once at most without `--retry`, and twice at most with it, with the same arguments. That a launch starts it once is only tested.
-- It never asks again after the job exited with 0 or was stopped, or after a signal was noted during the first attempt. Noting signals, and calling off the second attempt for a later one, are only tested.
-- It only asks again once the history has taken a line and the input has been put back. That the input is then really where it stood is only tested.
-- No soft limit of the second attempt is below the first's, given the inherited limits that it read. The function that chooses them gives the higher of each, exactly when that's more of a resource that counts. Reading the inherited limits, and that a job gets its second attempt whenever one is due and only if it had a class, are only tested.
-- It reads its signals again after its last look at the job.
-- The limits that it first asks for are those of the kind's class on the menu that it read, or the existing ones if there's no class. Reading the menu that was named, turning the options into limits, and having the kernel apply them, are only tested.
-- Once an attempt has been watched to its end, it's handed to the history. `run` then returns the code for the last attempt's ending, even if recording fails. That it's the history that was named, with the ids that link two attempts, and the code that a shell would give, is only tested.
+For `run`. That each attempt launches the job just once, and that the kernel applies the limits that were asked for, are only tested.
+- Unless it fails first, it makes an attempt at the job. It makes one at most without `--retry`, and two at most with it, with the same arguments.
+- The first attempt asks for the limits of the kind's class, or the existing ones if there's no class.
+- There's no second attempt after the job exited with 0, ended in a way that "A second attempt" lists as stopped, or had a signal noticed during the first. It always checks for signals after its last look at the job. That every signal is noticed, and that one between the attempts calls off the second, are only tested.
+- Before a second attempt, a line has been added to the history, and the step that puts standard input back has succeeded. That it's then really where it stood is only tested. **No other input is put back**, such as `<(command)` or `3< file`, as bug 1 in REVIEWS.md shows.
+- No soft limit of the second attempt is below the first's. The limits that are worked out for it are the higher of the class's and the existing ones, and there are none unless they'd give it more of a resource that counts. That it runs under just those, whenever it's due and only if it had a class, is only tested. So is reading the inherited limits.
+- It tries to record every attempt that it watched to the end, and returns the code for the last one's ending, even if recording fails. The ids that link two attempts, and that the code is the one that a shell would give, are only tested.
 
 ## What's only tested
 - Measuring a job, telling whether it hit a limit, and applying limits. test/run.py tries these on real processes, including ones that grow just before they exit, and runs scripts in the classes that were planned for them. That the looks go on while a signal is held is tried on a simulated job.
