@@ -77,6 +77,6 @@ These follow the written rules, or are gaps that README.md or NOTES.md names. Ea
 - Odd days, times, sizes, kinds, arguments and program names, including ones that aren't UTF-8, and hand-edited lines with numbers at their bounds.
 - A history that's cut short, moved during a job, linked or piped in; a menu that's linked, piped in or has a byte-order mark; and `forget` killed at 40 moments.
 - The wrapper inside itself, thousands of short processes and threads, a four-minute job, a full standard error, and `--retry` with standard input that's partly read, writable or a long here-string.
-- A million runs of 10,000 kinds take about 1 s for each command. On 150,000 runs of as many kinds, `plan` takes 3 s for 100 classes and 50 s for 1,000, as README.md warns.
+- A million runs of 10,000 kinds take about 1 s for each command. On 150,000 runs of 10,000 kinds, `plan` takes 3 s for 100 classes and 50 s for 1,000, as README.md warns.
 
 Not tried: anything that needs a second user or machine, such as a refusal for permissions, or a wrapper that `forget` can't see.
