@@ -80,3 +80,76 @@ These follow the written rules, or are gaps that README.md or NOTES.md names. Ea
 - A million runs of 10,000 kinds take about 1 s for each command. On 150,000 runs of 10,000 kinds, `plan` takes 3 s for 100 classes and 50 s for 1,000, as README.md warns.
 
 Not tried: anything that needs a second user or machine, such as a refusal for permissions, or a wrapper that `forget` can't see.
+
+## 2027-01-08, a second review, at 0cb467f
+Three more bugs, worst first. They're numbered on from the two above, whose code hasn't changed.
+
+### 3. A job that starts with `timeout` loses its terminal, and after Ctrl-Z is a success with false peaks
+solve.py:
+
+    import time
+    time.sleep(1)
+    x = bytes(900 << 20); files = [open("/dev/null") for _ in range(300)]
+    time.sleep(2); print("solved")
+
+In an interactive bash, type this, press Ctrl-Z after half a second, and type `fg` 3.5 s later:
+
+    rightsize run --kind flow -- timeout 1h python3 solve.py
+
+**Right answer:** the job stops until `fg`, as the bare one does, by rule 6. It's then recorded at about 918M and 303 descriptors, as it is without Ctrl-Z. If it does run on unwatched, it's no evidence for a class. It held its peaks for two seconds, and README.md promises a look every 20 ms.
+
+**What it did:** bash said "Stopped", but the job ran on and printed "solved". It was recorded as **succeeded, at under 18M and 4 or 5 descriptors**, with no warning, five times of five. From those runs `plan` gave it 22M and 64 descriptors, `replay` found no failure, and the job died in that class.
+
+Such a job can't read the terminal either. Bare, this prints the line that's typed and exits with 0. Wrapped, it hangs until it exits with 124, and the typed line goes to the shell as a command:
+
+    rightsize run --kind ask -- timeout 3 python3 -c 'print("got", input())'
+
+Both cases work with `timeout --foreground`, or with `timeout` in front of the wrapper.
+
+### 4. A script whose helper waits for it to end is never measured, so it never gets a class
+job.sh, which shows its solver's log as it goes:
+
+    #!/bin/bash
+    : > log; tail -s 0.05 -f --pid=$$ log &
+    python3 -c 'sum(range(10**7)); print("solved")' >> log
+
+Run `rightsize run --kind flow -- ./job.sh` ten times, and then `rightsize plan`.
+
+**Right answer:** ten successes and a class, by rules 4 and 6. Bare, `./job.sh | cat` is over in 0.3 s, helper and all. NOTES.md does leave a run unmeasured if a helper outlasts it by a second, but this helper only does so when it's wrapped. One that really outlasts its script by half a second is measured.
+
+**What it did:** the same pipeline took 1.3 s when wrapped, and the run was "succeeded, not measured", with no reason given. After ten runs, `plan` showed 0 successes and "keeps its limits". It's the same with this heartbeat in place of `tail`:
+
+    while kill -0 $$ 2>/dev/null; do touch alive; sleep 0.05; done &
+
+### 5. A job that raises its soft limit on time to the hard one "hits" it with 45% unused
+lift.py:
+
+    import resource, time
+    hard = resource.getrlimit(resource.RLIMIT_CPU)[1]
+    resource.setrlimit(resource.RLIMIT_CPU, (hard, hard))
+    while time.process_time() < 5.5: pass
+
+Run `rightsize run --kind lift --cpu 10s -- python3 lift.py`.
+
+**Right answer:** succeeded. It exits with 0, has no helper and gets no signal. By NOTES.md, such a run has only hit a limit if it "went past its processor time", and it's near neither the old limit nor the new.
+
+**What it did:** it reported and recorded "hit its limit on processor time", at 5.5s of 10s, four times of four. Five runs under `--cpu 2h` succeeded, and earned a class of 7s. Every run in that class was then a hit, and planning again after each three runs raised it to 9s, 11s and 14s, for a job that never changed.
+
+### For the owner to decide
+These follow the written rules, or are gaps that README.md or NOTES.md names, except for the last. Each was tried.
+- **A brief helper that reserves a lot can be missed anywhere in a script**, and not just at its end. With `hi` a Go program that prints one word, `bash -ec './hi; sleep .1'` succeeded five times at about 5M, got a class of 7M, and failed in it three times of three. `hi` reserves 1198M. README.md advises a larger `--margin`, but the largest would give under 60M.
+- **A script with hundreds of processes can stop being measured once it's in its class.** One with 300 idle helpers and 15 solves of 0.25 s got a class of 1s. There, three clean runs of three were "not measured", and an `exit 3` was "hit its limit on processor time", at "0.24s of 1s".
+- **A script that clears up its helpers with `kill 0` is "interrupted"**, even when it exits with 0, so it can't earn a class.
+- **`plan -o` replaces a good menu with an empty one if every line of history is damaged**, as when `--history` names the wrong file. It warns of the lines, but exits with 0.
+- Under an inherited `ulimit -v` of 65000 or less, the wrapper stops with "stopped: Memory" and code 102, which README.md doesn't list. The job doesn't start.
+
+### Tried, with nothing wrong
+- `sort`, `xz -T0`, `gcc` and a Python pool of workers, each recorded, planned and then run in its class.
+- Job arguments that look like the wrapper's options, with and without `--`; 100,000 arguments; odd variables; and a PATH that's unset, relative, or has a folder or a plain file of the program's name.
+- An inherited `ulimit -v` from 70000 to 8000000, a large or unlimited stack, and `ulimit -n` down to 12. A menu of 100,000 kinds adds nothing to a small job's peak.
+- 200 signals to the wrapper, to its group, and to each in turn, which all arrived once. 21,000 orphans didn't grow the wrapper's memory or descriptors. SIGTERM while the wrapper waited for a locked history didn't lose the run.
+- `--retry` with standard input that's deleted, empty, in /proc, 5G in or past its end, or begins with a byte-order mark.
+- `forget` keeps a history's access list and extended attributes, and leaves it whole if the new file can't be written.
+- Odd names for the history, empty variables, a linked state folder, `--out` as a pipe or a link to the history, and lines with each top-level field missing or null.
+
+Not tried: a second user or machine, a real scheduler, or more than four cores.
